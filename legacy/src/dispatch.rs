@@ -1,0 +1,132 @@
+//! The old dispatcher. It keeps a car's stops as a bit for each floor, and prices a call by walking
+//! the car's route one floor at a time.
+
+const FLOOR_COST: i64 = 2;
+const BOOKED_STOP_COST: i64 = 5;
+const NEW_STOP_COST: i64 = 10;
+
+pub const UP: i64 = 1;
+pub const DOWN: i64 = -1;
+
+#[derive(Clone, Copy, Debug)]
+pub struct Call {
+    pub from: i64,
+    pub to: i64,
+}
+
+impl Call {
+    pub fn direction(&self) -> i64 {
+        (self.to - self.from).signum()
+    }
+}
+
+/// What the dispatcher is told about a car.
+#[derive(Clone, Copy, Debug)]
+pub struct Status {
+    /// The floor that it stands at, or the next one that it can stop at.
+    pub floor: i64,
+    pub heading: i64,
+    /// Its riders, and the people that it has been sent for.
+    pub load: i64,
+    /// Bit n is set if one of them gets on or off at floor n.
+    pub stops: u64,
+}
+
+#[derive(Clone, Debug)]
+pub struct Answer {
+    /// Each car's cost, or None if it can't take the call.
+    pub costs: Vec<Option<i64>>,
+    /// None holds the call.
+    pub car: Option<usize>,
+}
+
+pub struct Dispatcher {
+    pub capacity: i64,
+}
+
+impl Dispatcher {
+    /// The cheapest car with room wins. A tie goes to the lighter load, and then to the first car.
+    pub fn assign(&self, cars: &[Status], call: Call) -> Answer {
+        let costs: Vec<_> = cars.iter().map(|car| self.cost(car, call)).collect();
+        let mut best: Option<(usize, (i64, i64))> = None;
+        for (index, cost) in costs.iter().enumerate() {
+            let Some(cost) = *cost else { continue };
+            let rank = (cost, cars[index].load);
+            if best.is_none_or(|(_, best_rank)| rank < best_rank) {
+                best = Some((index, rank));
+            }
+        }
+        Answer { costs, car: best.map(|(index, _)| index) }
+    }
+
+    fn cost(&self, car: &Status, call: Call) -> Option<i64> {
+        if car.load >= self.capacity {
+            return None;
+        }
+        let floors = if car.load == 0 { (car.floor - call.from).abs() } else { walk(car, call) };
+        let new_stops = (bit(call.from) | bit(call.to)) & !car.stops;
+        Some(
+            FLOOR_COST * floors
+                + BOOKED_STOP_COST * i64::from(car.stops.count_ones())
+                + NEW_STOP_COST * i64::from(new_stops.count_ones()),
+        )
+    }
+}
+
+pub fn bit(floor: i64) -> u64 {
+    1 << floor
+}
+
+/// Counts the floors that a busy car travels until it's at the caller's floor, going their way.
+fn walk(car: &Status, call: Call) -> i64 {
+    let stops = car.stops | bit(call.from);
+    let (mut floor, mut heading, mut floors) = (car.floor, car.heading, 0);
+    while floor != call.from || heading != call.direction() {
+        let ahead = if heading == UP { stops >> floor >> 1 } else { stops & (bit(floor) - 1) };
+        if ahead == 0 {
+            heading = -heading;
+        } else {
+            floor += heading;
+            floors += 1;
+        }
+    }
+    floors
+}
+
+#[cfg(test)]
+mod tests {
+    use super::*;
+
+    const DISPATCHER: Dispatcher = Dispatcher { capacity: 2 };
+
+    fn car(floor: i64, heading: i64, load: i64, stops: &[i64]) -> Status {
+        Status { floor, heading, load, stops: stops.iter().map(|&floor| bit(floor)).sum() }
+    }
+
+    #[test]
+    fn a_busy_car_finishes_its_sweep_first() {
+        let rising = car(4, UP, 1, &[9]);
+        assert_eq!(walk(&rising, Call { from: 6, to: 7 }), 2);
+        assert_eq!(walk(&rising, Call { from: 6, to: 0 }), 5 + 3);
+        assert_eq!(walk(&rising, Call { from: 3, to: 7 }), 5 + 6);
+    }
+
+    #[test]
+    fn a_shared_stop_is_cheaper_than_a_new_one() {
+        let cars = [car(0, UP, 0, &[]), car(0, UP, 1, &[5])];
+        let answer = DISPATCHER.assign(&cars, Call { from: 0, to: 5 });
+        assert_eq!((answer.costs, answer.car), (vec![Some(20), Some(15)], Some(1)));
+    }
+
+    #[test]
+    fn a_tie_goes_to_the_lighter_load_and_then_the_first_car() {
+        let cars = [car(0, UP, 1, &[0, 3]), car(0, UP, 0, &[]), car(0, UP, 0, &[])];
+        let answer = DISPATCHER.assign(&cars, Call { from: 0, to: 5 });
+        assert_eq!((answer.costs, answer.car), (vec![Some(20); 3], Some(1)));
+    }
+
+    #[test]
+    fn a_call_is_held_when_every_car_is_full() {
+        assert_eq!(DISPATCHER.assign(&[car(0, UP, 2, &[5])], Call { from: 0, to: 5 }).car, None);
+    }
+}
