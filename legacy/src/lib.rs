@@ -5,3 +5,4 @@
 
 pub mod dispatch;
 pub mod motion;
+pub mod simulator;
