@@ -1,0 +1,43 @@
+// The buildings. As in the old simulator, lengths are in millimeters and time is in ticks.
+
+pub const ticks_per_second = 10
+
+// The old dispatcher has a bit for each floor in a 64-bit word. The lobby is floor 0.
+pub type Floor = Int where 0 <= it < 64
+
+// Cars are named by letter.
+pub type CarIndex = Int where 0 <= it < 26
+
+type Positive = Int where 1 <= it <= 10_000
+
+pub data Building {
+  top_floor: Floor,
+  cars: Positive,
+  capacity: Positive,
+  floor_height: Positive,
+  max_speed: Positive,     // per tick, so 250 is 2.5 m/s
+  acceleration: Positive,  // the most that the speed changes in a tick, so 10 is 1 m/s²
+  door_ticks: Positive,    // how long the doors stay open after the last person steps through
+} where top_floor >= 1 and cars <= 26
+
+pub fn Building.height_of(self, floor: Floor) -> Int { floor * @floor_height }
+
+pub table Site | top_floor: Floor | cars: Positive | capacity: Positive | floor_height: Positive
+    | max_speed: Positive | acceleration: Positive | door_ticks: Positive {
+  flats    | 5  | 2 | 4  | 2800 | 100 | 6  | 40
+  hospital | 7  | 3 | 2  | 4000 | 160 | 5  | 80
+  office   | 11 | 4 | 8  | 3500 | 250 | 10 | 30
+  tower    | 29 | 6 | 12 | 3800 | 600 | 12 | 30
+}
+
+pub fn Site.building(self) -> Building {
+  Building {
+    top_floor: @top_floor,
+    cars: @cars,
+    capacity: @capacity,
+    floor_height: @floor_height,
+    max_speed: @max_speed,
+    acceleration: @acceleration,
+    door_ticks: @door_ticks,
+  }
+}

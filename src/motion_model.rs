@@ -1,0 +1,12 @@
+//! The Rust side of motion_model.stet.
+
+mod stet;
+use legacy::motion;
+use stet::{Building, Motion};
+
+pub fn step(building: &Building, before: &Motion, target: i64) -> Motion {
+    let drive = motion::Drive { max_speed: building.max_speed, acceleration: building.acceleration };
+    let &Motion { height, speed, must_brake } = before;
+    let after = drive.step(motion::Motion { height, speed, must_brake }, target);
+    Motion { height: after.height, speed: after.speed, must_brake: after.must_brake }
+}
