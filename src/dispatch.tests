@@ -1,0 +1,38 @@
+fn idle(floor: Floor) -> Status { Status { floor, heading: :up, load: 0, stops: [] } }
+
+fn busy(floor: Floor, heading: Direction, load: Size, stops: [Floor]) -> Status {
+  Status { floor, heading, load, stops }
+}
+
+test floors_away {
+  idle(9), Trip { from: 4, to: 5 }                   => 5
+  busy(4, :up, 2, [1, 9]), Trip { from: 4, to: 5 }   => 0
+  busy(4, :up, 2, [1, 9]), Trip { from: 6, to: 7 }   => 2
+  busy(4, :up, 2, [1, 9]), Trip { from: 6, to: 0 }   => 8  // 5 + 3
+  busy(4, :up, 2, [1, 9]), Trip { from: 11, to: 0 }  => 7
+  busy(4, :up, 2, [1, 9]), Trip { from: 3, to: 7 }   => 15  // 5 + 8 + 2
+  busy(4, :down, 2, [1, 9]), Trip { from: 2, to: 0 } => 2
+  busy(4, :down, 2, [1, 9]), Trip { from: 2, to: 3 } => 4   // 3 + 1
+  busy(4, :down, 2, [1, 9]), Trip { from: 5, to: 0 } => 15  // 3 + 8 + 4
+}
+
+const lobby_to_five = Trip { from: 0, to: 5 }
+
+test "a shared stop is cheaper than a new one" {
+  expect assign([idle(0), busy(0, :up, 1, [5])], 8, lobby_to_five)
+    == Answer { costs: [20, 15], car: 1 }
+}
+
+test "a tie goes to the lighter load, and then to the first car" {
+  expect assign([busy(0, :up, 1, [0, 3]), idle(0), idle(0)], 8, lobby_to_five)
+    == Answer { costs: [20, 20, 20], car: 1 }
+}
+
+test "a full car is passed over, however near it is" {
+  expect assign([busy(0, :up, 8, [5]), idle(11)], 8, lobby_to_five)
+    == Answer { costs: [none, 42], car: 1 }
+}
+
+test "a call is held when every car is full" {
+  expect assign([busy(0, :up, 8, [5])], 8, lobby_to_five) == Answer { costs: [none], car: none }
+}
