@@ -5,9 +5,6 @@ pub const ticks_per_second = 10
 // The old dispatcher has a bit for each floor in a 64-bit word. The lobby is floor 0.
 pub type Floor = Int where 0 <= it < 64
 
-// Cars are named by letter.
-pub type CarIndex = Int where 0 <= it < 26
-
 type Positive = Int where 1 <= it <= 10_000
 
 pub data Building {
@@ -18,7 +15,7 @@ pub data Building {
   max_speed: Positive,     // per tick, so 250 is 2.5 m/s
   acceleration: Positive,  // the most that the speed changes in a tick, so 10 is 1 m/s²
   door_ticks: Positive,    // how long the doors stay open after the last person steps through
-} where top_floor >= 1 and cars <= 26
+} where top_floor >= 1 and cars <= 26  // Cars are named by letter.
 
 pub fn Building.height_of(self, floor: Floor) -> Int { floor * @floor_height }
 

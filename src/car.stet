@@ -1,6 +1,7 @@
 // Decides where one car goes next. It sweeps one way for as long as somebody needs it further on,
 // stops for those who are going its way, and then turns. Time and motion are the simulator's job.
 import ./building { Building, Floor }
+import ./dispatch { Status }
 import ./passenger { Direction, Trip }
 
 // A seat in a car. It's taken from when the car is sent until the passenger gets off.
@@ -33,6 +34,16 @@ pub type Car {
   claim every booking in @bookings { booking.trip.fits(@building) }
 
 pub fn Car.new(building: Building) -> Car { Car { building } }
+
+pub fn Car.status(self) -> Status {
+  claim result.load == @bookings.size
+
+  var stops = @bookings.map(booking => booking.next_floor())
+  stops.append(@bookings.map(booking => booking.trip.to))
+  stops.sort()
+  stops.dedup()
+  Status { floor: @position.floor, heading: @position.heading, load: @bookings.size, stops }
+}
 
 // Why nobody is starved: think of the shaft as a ring, up one side and down the other. This is how
 // far round it the car is from a passenger's next stop. Every move and every turn brings the car

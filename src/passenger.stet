@@ -1,4 +1,4 @@
-import ./building { Building, Floor }
+import ./building { Building, Floor, ticks_per_second }
 
 pub type Direction = up | down
 
@@ -13,3 +13,13 @@ pub fn Trip.direction(self) -> Direction {
 }
 
 pub fn Trip.fits(self, building: Building) -> Bool { max(@from, @to) <= building.top_floor }
+
+pub data Passenger { second: Size, trip: Trip }
+
+pub fn Passenger.call_tick(self) -> Int { @second * ticks_per_second }
+
+// Whether a simulator can run these passengers: they're in order of time, and on real floors.
+pub fn is_runnable(building: Building, passengers: [Passenger]) -> Bool {
+  passengers.all(passenger => passenger.trip.fits(building))
+    and passengers.map(passenger => passenger.second).is_sorted()
+}

@@ -1,0 +1,73 @@
+import ./building { Building, Floor }
+import ./event { Event }
+import ./passenger { Passenger, Trip }
+
+// Makes a passenger from each (second, from, to).
+pub fn passengers_of(trips: [(Size, Floor, Floor)]) -> List<Passenger> {
+  trips.map(((second, from, to)) => Passenger { second, trip: Trip { from, to } })
+}
+
+// A generated building and its traffic. The buildings are small and the calls are close together,
+// so that ties and full cars are common.
+pub data World {
+  top_floor: UpTo6,
+  cars: UpTo3,
+  capacity: UpTo3,
+  max_speed: Speed,
+  acceleration: Acceleration,
+  door_ticks: UpTo6,
+  calls: Calls,
+}
+
+type UpTo3 = Int where 1 <= it <= 3
+type UpTo6 = Int where 1 <= it <= 6
+type Speed = Int where 50 <= it <= 600
+type Acceleration = Int where 5 <= it <= 100
+type Gap = Int where 0 <= it <= 4
+type Calls = List<(Gap, u8, u8)> where it.size <= 24
+
+pub fn World.building(self) -> Building {
+  World { top_floor, cars, capacity, max_speed, acceleration, door_ticks, .. } = self
+  Building { top_floor, cars, capacity, floor_height: 2500, max_speed, acceleration, door_ticks }
+}
+
+pub fn World.passengers(self) -> List<Passenger> {
+  var passengers = List<Passenger>(), second = 0
+  for (gap, origin, offset) in @calls {
+    second += gap
+    from = Int(origin) % (@top_floor + 1)
+    to = (from + 1 + Int(offset) % @top_floor) % (@top_floor + 1)
+    passengers.push(Passenger { second, trip: Trip { from, to } })
+  }
+
+  passengers
+}
+
+// Reads a log as a passenger would: everybody is sent one car, gets on it and gets off it, in that
+// order and never before they call, and no car ever has more riders than it holds.
+pub fn expect_everybody_served(building: Building, passengers: [Passenger], log: [Event]) {
+  var stages = List.filled(passengers.size, 0), sent = List.filled(passengers.size, 0)
+  var riders = List.filled(building.cars, 0)
+  for event in log {
+    expect event.tick >= passengers[event.passenger].second * 10
+    edit stage = stages[event.passenger]
+    match event.what {
+      :decided(_, answer) => {
+        expect stage == 0
+        sent[event.passenger] = answer.car else continue
+      }
+      :boarded(car) => {
+        riders[car] += 1
+        expect stage == 1 and car == sent[event.passenger] and riders[car] <= building.capacity
+      }
+      :arrived(car) => {
+        riders[car] -= 1
+        expect stage == 2 and car == sent[event.passenger]
+      }
+    }
+
+    stage += 1
+  }
+
+  expect stages.all(stage => stage == 3)
+}

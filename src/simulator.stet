@@ -1,0 +1,125 @@
+// Runs passengers through a building with the new dispatcher and the old motion model.
+import ./building { Building }
+import ./car { Booking, Car }
+import ./dispatch
+import ./event { Event }
+import ./motion { Hazard }
+import ./motion_model { Motion }
+import ./passenger { Passenger, is_runnable }
+
+// Why a run was stopped.
+pub type Incident =
+  | unsafe_step(tick: Size, car: Size, hazard: Hazard)
+  | overdue(tick: Size, car: Size, passenger: Size)
+
+type Elevator { index: Size, car: Car, motion: Motion = Motion {}, doors_shut_at: Int = 0 }
+
+type Simulation {
+  building: Building,
+  elevators: List<Elevator>,
+  tick: Size = 0,
+  next_caller: Size = 0,  // Everybody before this passenger has been given a car.
+  is_holding: Bool = false,
+  log: List<Event> = [],
+}
+
+// Returns the log once everybody has arrived, or fails with an Incident.
+pub fn run(building: Building, passengers: [Passenger]) -> List<Event> {
+  require is_runnable(building, passengers)
+
+  elevators = List.filled_by(building.cars, index => Elevator { index, car: Car.new(building) })
+  var simulation = Simulation { building, elevators }
+  loop {
+    if simulation.elevators.all(elevator => elevator.car.bookings.is_empty()) {
+      caller = passengers.get(simulation.next_caller) else return simulation.log
+      simulation.tick = max(simulation.tick, caller.call_tick())
+    }
+
+    simulation.answer_calls(passengers)
+    simulation.run_elevators()
+    simulation.tick += 1
+  }
+}
+
+// Calls are answered strictly in order, so a later caller can't take the seat of one who is held.
+fn Simulation.answer_calls(edit self, passengers: [Passenger]) {
+  while not @is_holding {
+    passenger = @next_caller
+    caller = passengers.get(passenger) else return
+    if caller.call_tick() > @tick { return }
+
+    cars = @elevators.map(elevator => elevator.car.status())
+    answer = dispatch.assign(cars, @building.capacity, caller.trip)
+    if answer.car is some(index) {
+      @elevators[index].car.book(Booking { passenger, trip: caller.trip, booked_at: @tick })
+      @next_caller += 1
+    } else {
+      @is_holding = true
+    }
+
+    @log.push(Event { tick: @tick, passenger, what: :decided(cars, answer) })
+  }
+}
+
+fn Simulation.run_elevators(edit self) {
+  for edit elevator in @elevators {
+    load = elevator.car.bookings.size
+    elevator.steer(@tick, edit @log)
+    elevator.fly(@tick)
+    elevator.check_nobody_is_overdue(@tick)
+    if elevator.car.bookings.size < load { @is_holding = false }
+  }
+}
+
+fn Elevator.is_standing(self) -> Bool {
+  motion.is_standing_at(@car.building, @motion, @car.position.floor)
+}
+
+// Takes the car's next action, if the doors and the car's motion allow it yet.
+fn Elevator.steer(edit self, tick: Size, edit log: List<Event>) {
+  match @car.next_action() {
+    :rest => {}
+    :turn => if @is_standing() { @car.proceed() }
+    :move => {
+      // A moving car keeps its floor until the last moment, in case somebody calls from there.
+      is_ready = if @is_standing() { tick >= @doors_shut_at } else { @motion.must_brake }
+      if is_ready { @car.proceed() }
+    }
+    :exchange => if @is_standing() {
+      for booking in @car.let_off() {
+        log.push(Event { tick, passenger: booking.passenger, what: :arrived(@index) })
+      }
+
+      for booking in @car.let_on() {
+        log.push(Event { tick, passenger: booking.passenger, what: :boarded(@index) })
+      }
+
+      @doors_shut_at = tick + @car.building.door_ticks
+    }
+  }
+}
+
+fn Elevator.fly(edit self, tick: Size) {
+  if @is_standing() { return }
+  @motion = motion.advance(@car.building, @motion, @car.position.floor) catch hazard {
+    fail Incident.unsafe_step(tick, @index, hazard)
+  }
+}
+
+// The proofs in car.stet count floors, and can't see a motion model that never gets there.
+fn Elevator.check_nobody_is_overdue(self, tick: Size) {
+  oldest = @car.bookings.first() else return
+  if tick - oldest.booked_at > longest_journey(@car.building) {
+    fail Incident.overdue(tick, @index, oldest.passenger)
+  }
+}
+
+// The most ticks from sending a car until its passenger gets off. At worst the car goes up and down
+// the whole shaft to fetch them, and along it once more to deliver them. It stops at every floor,
+// and there its doors are held open once for people getting off, and again for each seat.
+fn longest_journey(building: Building) -> Int {
+  flight = building.floor_height.ceil_div(building.max_speed)
+    + 2 * building.max_speed.ceil_div(building.acceleration)
+  stop = (building.capacity + 1) * (building.door_ticks + 1)
+  3 * (building.top_floor + 1) * (flight + stop)
+}
