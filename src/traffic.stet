@@ -1,0 +1,57 @@
+// Generates passengers. The same building, pattern and seed always give the same ones.
+import random
+import ./building { Building, Floor }
+import ./passenger { Passenger, Trip }
+
+// from_lobby and to_lobby are percentages of the trips, and the rest are between any two floors.
+// People call in groups of up to `group`, all in one second and from one floor. `load` is how many
+// people call each minute for every 100 seats in the building's cars.
+pub table Pattern | from_lobby: Int | to_lobby: Int | group: Int | load: Int {
+  morning         | 85              | 5             | 1          | 50
+  lunch           | 45              | 45            | 3          | 50
+  evening         | 5               | 85            | 1          | 50
+  quiet           | 20              | 20            | 1          | 10
+  crowds          | 40              | 20            | 20         | 80
+}
+
+pub fn generate(building: Building, pattern: Pattern, count: Size, seed: Int) -> List<Passenger> {
+  var rng = random.new(seed), passengers = List<Passenger>(), second = 0
+  while passengers.size < count {
+    second += seconds_to_next_group(building, pattern, edit rng)
+    kind = choose_kind(pattern, edit rng)
+    from = match kind {
+      :from_lobby => 0
+      :to_lobby => other_floor(building, 0, edit rng)
+      :anywhere => rng.between(0, building.top_floor)
+    }
+
+    for _ in 0..min(rng.between(1, pattern.group), count - passengers.size) {
+      to = if kind is :to_lobby { 0 } else { other_floor(building, from, edit rng) }
+      passengers.push(Passenger { second, trip: Trip { from, to } })
+    }
+  }
+
+  passengers
+}
+
+type Kind = from_lobby | to_lobby | anywhere
+
+fn choose_kind(pattern: Pattern, edit rng: random.Rng) -> Kind {
+  percent = rng.below(100)
+  if percent < pattern.from_lobby { return :from_lobby }
+  if percent < pattern.from_lobby + pattern.to_lobby { :to_lobby } else { :anywhere }
+}
+
+fn other_floor(building: Building, floor: Floor, edit rng: random.Rng) -> Floor {
+  (floor + rng.between(1, building.top_floor)) % (building.top_floor + 1)
+}
+
+// Groups come at random, so this draws between "a group comes" and "a second passes" at the odds
+// that give the pattern's load. It's all in integers, so that a seed repeats on any machine.
+fn seconds_to_next_group(building: Building, pattern: Pattern, edit rng: random.Rng) -> Int {
+  group_comes = building.cars * building.capacity * pattern.load * 2
+  second_passes = 100 * 60 * (1 + pattern.group)
+  var seconds = 0
+  while rng.below(group_comes + second_passes) >= group_comes { seconds += 1 }
+  seconds
+}
