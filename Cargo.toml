@@ -12,3 +12,8 @@ exclude = ["legacy"]
 # files: legacy/Cargo.toml legacy/src
 [dependencies]
 legacy = { path = "legacy" }
+
+[[example]]
+name = "src_old_simulator"
+path = "src/old_simulator.rs"
+crate-type = ["lib"]

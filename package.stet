@@ -5,3 +5,5 @@ limits src/main.stet
   may run nothing
 
 foreign src/motion_model sandboxed
+
+foreign src/old_simulator sandboxed

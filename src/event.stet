@@ -7,3 +7,13 @@ pub type What =
   | decided(cars: List<Status>, answer: Answer)
   | boarded(car: Size)
   | arrived(car: Size)
+
+// Whether the event names only passengers and cars that exist.
+pub fn Event.fits(self, car_count: Int, passenger_count: Int) -> Bool {
+  @passenger < passenger_count and match @what {
+    :decided(cars, answer) => cars.size == car_count
+      and answer.costs.size == car_count
+      and (answer.car is none or answer.car is some(car) and car < car_count)
+    :boarded(car) | :arrived(car) => car < car_count
+  }
+}

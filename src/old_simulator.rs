@@ -1,0 +1,49 @@
+//! The Rust side of old_simulator.stet. It only converts between the two programs' types.
+
+mod stet;
+use legacy::dispatch::{self, Call, Dispatcher};
+use legacy::motion::Drive;
+use legacy::simulator;
+use stet::{Answer, Building, Direction, Event, Passenger, Status, What};
+
+const TICKS_PER_SECOND: i64 = 10;
+
+pub fn run(building: &Building, passengers: &[Passenger]) -> Vec<Event> {
+    let old_building = simulator::Building {
+        floor_height: building.floor_height,
+        cars: building.cars as usize,
+        door_ticks: building.door_ticks,
+        drive: Drive { max_speed: building.max_speed, acceleration: building.acceleration },
+    };
+    let dispatcher = Dispatcher { capacity: building.capacity };
+    let passengers: Vec<_> = passengers.iter().map(old_passenger).collect();
+    simulator::run(&old_building, &dispatcher, &passengers).into_iter().map(new_event).collect()
+}
+
+fn old_passenger(passenger: &Passenger) -> simulator::Passenger {
+    simulator::Passenger {
+        tick: passenger.second as i64 * TICKS_PER_SECOND,
+        call: Call { from: passenger.trip.from, to: passenger.trip.to },
+    }
+}
+
+fn new_event(event: simulator::Event) -> Event {
+    let what = match event.what {
+        simulator::What::Decided(cars, answer) => What::Decided {
+            cars: cars.iter().map(new_status).collect(),
+            answer: Answer { costs: answer.costs, car: answer.car },
+        },
+        simulator::What::Boarded(car) => What::Boarded { car },
+        simulator::What::Arrived(car) => What::Arrived { car },
+    };
+    Event { tick: event.tick as usize, passenger: event.passenger, what }
+}
+
+fn new_status(car: &dispatch::Status) -> Status {
+    Status {
+        floor: car.floor,
+        heading: if car.heading == dispatch::UP { Direction::Up } else { Direction::Down },
+        load: car.load as usize,
+        stops: (0..64).filter(|&floor| car.stops & dispatch::bit(floor) != 0).collect(),
+    }
+}
