@@ -4,20 +4,32 @@ mod stet;
 use legacy::dispatch::{self, Call, Dispatcher};
 use legacy::motion::Drive;
 use legacy::simulator;
-use stet::{Answer, Building, Direction, Event, Passenger, Status, What};
+use stet::{Answer, Building, Direction, Event, Fault, Passenger, Status, What};
 
 const TICKS_PER_SECOND: i64 = 10;
 
-pub fn run(building: &Building, passengers: &[Passenger]) -> Vec<Event> {
+pub fn run(building: &Building, passengers: &[Passenger], fault: Option<Fault>) -> Vec<Event> {
     let old_building = simulator::Building {
         floor_height: building.floor_height,
         cars: building.cars as usize,
         door_ticks: building.door_ticks,
         drive: Drive { max_speed: building.max_speed, acceleration: building.acceleration },
     };
-    let dispatcher = Dispatcher { capacity: building.capacity };
+    let fault = fault.map(|fault| old_fault(fault, building));
+    let dispatcher = Dispatcher { capacity: building.capacity, fault };
     let passengers: Vec<_> = passengers.iter().map(old_passenger).collect();
     simulator::run(&old_building, &dispatcher, &passengers).into_iter().map(new_event).collect()
+}
+
+fn old_fault(fault: Fault, building: &Building) -> dispatch::Fault {
+    match fault {
+        Fault::LastTie => dispatch::Fault::LastTie,
+        Fault::LoadBlind => dispatch::Fault::LoadBlind,
+        Fault::Overfill => dispatch::Fault::Overfill,
+        Fault::Beeline => dispatch::Fault::Beeline,
+        Fault::ShortMask => dispatch::Fault::ShortMask,
+        Fault::DeafTop => dispatch::Fault::Deaf { floor: building.top_floor },
+    }
 }
 
 fn old_passenger(passenger: &Passenger) -> simulator::Passenger {

@@ -7,14 +7,14 @@ import ./traffic { Pattern }
 
 test "old and new agree in any small building" (world: World) {
   (building, passengers) = (world.building(), world.passengers())
-  expect OldSimulator.run(building, passengers) == simulator.run(building, passengers)
+  expect OldSimulator.run(building, passengers, none) == simulator.run(building, passengers)
 }
 
 test "old and new agree on every pattern in every building, and everybody arrives" {
   building = each(Site.all).building()
   passengers = traffic.generate(building, each(Pattern.all), 60, 1)
   log = simulator.run(building, passengers)
-  expect OldSimulator.run(building, passengers) == log
+  expect OldSimulator.run(building, passengers, none) == log
   expect_everybody_served(building, passengers, log)
 }
 
@@ -22,7 +22,7 @@ test "old and new agree in a crowd that has both kinds of tie, and fills every c
   building = Site.office.building()
   passengers = traffic.generate(building, :crowds, 200, 1)
   log = simulator.run(building, passengers)
-  expect OldSimulator.run(building, passengers) == log
+  expect OldSimulator.run(building, passengers, none) == log
 
   var held = 0, ties_on_cost = 0, ties_on_cost_and_load = 0
   for event in log {
@@ -39,4 +39,11 @@ test "old and new agree in a crowd that has both kinds of tie, and fills every c
   }
 
   expect held > 0 and ties_on_cost > 0 and ties_on_cost_and_load > 0
+}
+
+test "each fault changes the old simulator's run" {
+  building = Site.tower.building()
+  passengers = traffic.generate(building, :crowds, 300, 1)
+  expect OldSimulator.run(building, passengers, each(Fault.all))
+    != OldSimulator.run(building, passengers, none)
 }

@@ -40,8 +40,26 @@ pub struct Answer {
     pub car: Option<usize>,
 }
 
+/// A bug that can be switched on, to show that a comparison catches it.
+#[derive(Clone, Copy, Debug, PartialEq)]
+pub enum Fault {
+    /// An exact tie goes to the last car.
+    LastTie,
+    /// A tie on cost ignores the cars' loads.
+    LoadBlind,
+    /// A full car is thought to have one more seat.
+    Overfill,
+    /// A busy car is priced as if it could turn round at once.
+    Beeline,
+    /// A car's stops are cut to 16 bits.
+    ShortMask,
+    /// A call from this floor is always held.
+    Deaf { floor: i64 },
+}
+
 pub struct Dispatcher {
     pub capacity: i64,
+    pub fault: Option<Fault>,
 }
 
 impl Dispatcher {
@@ -51,19 +69,28 @@ impl Dispatcher {
         let mut best: Option<(usize, (i64, i64))> = None;
         for (index, cost) in costs.iter().enumerate() {
             let Some(cost) = *cost else { continue };
-            let rank = (cost, cars[index].load);
-            if best.is_none_or(|(_, best_rank)| rank < best_rank) {
+            let rank = (cost, if self.has(Fault::LoadBlind) { 0 } else { cars[index].load });
+            let wins_ties = self.has(Fault::LastTie);
+            if best.is_none_or(|(_, rival)| rank < rival || (wins_ties && rank == rival)) {
                 best = Some((index, rank));
             }
         }
         Answer { costs, car: best.map(|(index, _)| index) }
     }
 
+    fn has(&self, fault: Fault) -> bool {
+        self.fault == Some(fault)
+    }
+
     fn cost(&self, car: &Status, call: Call) -> Option<i64> {
-        if car.load >= self.capacity {
+        let seats = self.capacity + i64::from(self.has(Fault::Overfill));
+        if car.load >= seats || self.has(Fault::Deaf { floor: call.from }) {
             return None;
         }
-        let floors = if car.load == 0 { (car.floor - call.from).abs() } else { walk(car, call) };
+        let mask = if self.has(Fault::ShortMask) { 0xffff } else { u64::MAX };
+        let car = &Status { stops: car.stops & mask, ..*car };
+        let is_free = car.load == 0 || self.has(Fault::Beeline);
+        let floors = if is_free { (car.floor - call.from).abs() } else { walk(car, call) };
         let new_stops = (bit(call.from) | bit(call.to)) & !car.stops;
         Some(
             FLOOR_COST * floors
@@ -97,7 +124,7 @@ fn walk(car: &Status, call: Call) -> i64 {
 mod tests {
     use super::*;
 
-    const DISPATCHER: Dispatcher = Dispatcher { capacity: 2 };
+    const DISPATCHER: Dispatcher = Dispatcher { capacity: 2, fault: None };
 
     fn car(floor: i64, heading: i64, load: i64, stops: &[i64]) -> Status {
         Status { floor, heading, load, stops: stops.iter().map(|&floor| bit(floor)).sum() }
@@ -123,6 +150,25 @@ mod tests {
         let cars = [car(0, UP, 1, &[0, 3]), car(0, UP, 0, &[]), car(0, UP, 0, &[])];
         let answer = DISPATCHER.assign(&cars, Call { from: 0, to: 5 });
         assert_eq!((answer.costs, answer.car), (vec![Some(20); 3], Some(1)));
+    }
+
+    #[test]
+    fn each_fault_changes_a_choice() {
+        let idle = |floor| car(floor, UP, 0, &[]);
+        let cases = [
+            (Fault::LastTie, [idle(0), idle(0)], Some(0), Some(1)),
+            (Fault::LoadBlind, [car(0, UP, 1, &[0, 3]), idle(0)], Some(1), Some(0)),
+            (Fault::Overfill, [car(0, UP, 2, &[5]), idle(0)], Some(1), Some(0)),
+            (Fault::Beeline, [car(1, UP, 1, &[5]), idle(1)], Some(1), Some(0)),
+            (Fault::ShortMask, [car(0, UP, 1, &[5, 16, 17]), idle(0)], Some(1), Some(0)),
+            (Fault::Deaf { floor: 0 }, [idle(0), idle(0)], Some(0), None),
+        ];
+        for (fault, cars, right, wrong) in cases {
+            let call = Call { from: 0, to: 5 };
+            let faulty = Dispatcher { fault: Some(fault), ..DISPATCHER };
+            assert_eq!(DISPATCHER.assign(&cars, call).car, right, "{fault:?}");
+            assert_eq!(faulty.assign(&cars, call).car, wrong, "{fault:?}");
+        }
     }
 
     #[test]

@@ -175,7 +175,10 @@ mod tests {
             };
             format!("{} {verb} {}", event.tick, event.passenger)
         };
-        run(&building, &Dispatcher { capacity }, &passengers).iter().map(line).collect()
+        run(&building, &Dispatcher { capacity, fault: None }, &passengers)
+            .iter()
+            .map(line)
+            .collect()
     }
 
     #[test]
