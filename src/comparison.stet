@@ -1,0 +1,86 @@
+// Runs both dispatchers on a scenario, and finds the first call that they answer differently.
+import ./dispatch { Answer, Status }
+import ./event { Event }
+import ./old_simulator { OldSimulator }
+import ./scenario { Scenario }
+import ./simulator
+
+pub data Comparison { old_log: List<Event>, new_log: List<Event>, disagreement: Disagreement? }
+
+// Both dispatchers were asked about the same passenger and the same cars, and chose differently.
+pub data Disagreement {
+  at: Size,  // its position in both logs
+  tick: Size,
+  passenger: Size,
+  cars: List<Status>,
+  old_answer: Answer,
+  new_answer: Answer,
+}
+
+// The logs part at this position, but not over an assignment. So the simulators differ, and neither
+// dispatcher is to blame.
+pub data OutOfStep { at: Size }
+
+pub fn compare(scenario: Scenario) -> Comparison {
+  building = scenario.site.building()
+
+  // The new run goes first since it checks the motion model, which the old one trusts to arrive.
+  new_log = simulator.run(building, scenario.passengers)
+  old_log = OldSimulator.run(building, scenario.passengers, scenario.fault)
+  disagreement = first_disagreement(old_log, new_log)
+  Comparison { old_log, new_log, disagreement }
+}
+
+fn first_disagreement(old_log: [Event], new_log: [Event]) -> Disagreement? {
+  // They're said to agree exactly when the whole logs match.
+  claim (succeeds and result is none)
+    == (old_log.size == new_log.size and match_before(old_log, new_log, old_log.size))
+
+  // A disagreement is in both logs just as it's reported, and nothing differs before it.
+  claim if succeeds and result is some(found) {
+    found.old_answer.car != found.new_answer.car
+      and match_before(old_log, new_log, found.at)
+      and is_logged(old_log, found, found.old_answer)
+      and is_logged(new_log, found, found.new_answer)
+  }
+
+  shared_size = min(old_log.size, new_log.size)
+  for at in 0..shared_size {
+    invariant match_before(old_log, new_log, at)
+
+    Event { tick, passenger, what } = new_log[at]
+    other = old_log[at]
+    if other.tick != tick or other.passenger != passenger { fail OutOfStep { at } }
+    if what is :decided(cars, new_answer) and other.what is :decided(old_cars, old_answer) {
+      if old_cars != cars { fail OutOfStep { at } }
+      if old_answer.car != new_answer.car {
+        return Disagreement { at, tick, passenger, cars, old_answer, new_answer }
+      }
+    } else if other.what != what {
+      fail OutOfStep { at }
+    }
+  }
+
+  if old_log.size != new_log.size { fail OutOfStep { at: shared_size } }
+  none
+}
+
+// The logs are the same up to `end`, but for costs, which only explain a choice.
+spec fn match_before(a: [Event], b: [Event], end: Int) -> Bool {
+  end <= a.size and end <= b.size and every i in 0..end {
+    a[i].tick == b[i].tick and a[i].passenger == b[i].passenger and match (a[i].what, b[i].what) {
+      (:decided(cars_a, answer_a), :decided(cars_b, answer_b)) =>
+        cars_a == cars_b and answer_a.car == answer_b.car
+      else => a[i].what == b[i].what
+    }
+  }
+}
+
+spec fn is_logged(log: [Event], found: Disagreement, answer: Answer) -> Bool {
+  log.get(found.at) is some(event)
+    and event.tick == found.tick
+    and event.passenger == found.passenger
+    and event.what is :decided(cars, logged)
+    and cars == found.cars
+    and logged == answer
+}

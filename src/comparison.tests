@@ -1,0 +1,44 @@
+import ./building { Site }
+import ./helpers { passengers_of }
+import ./old_simulator { Fault }
+import ./traffic
+
+fn decided(passenger: Size, cost: Int, car: Size?, floor: u8 = 0) -> Event {
+  cars: List<Status> = [Status { floor, heading: :up, load: 0, stops: [] }]
+  Event { tick: 0, passenger, what: :decided(cars, Answer { costs: [cost], car }) }
+}
+
+const boarded = Event { tick: 0, passenger: 0, what: :boarded(0) }
+
+test "different costs aren't a disagreement if the same car is sent" {
+  expect first_disagreement([decided(0, 20, 0), boarded], [decided(0, 25, 0), boarded]) is none
+}
+
+test "the first of several disagreements is the one reported" {
+  old_log = [boarded, decided(1, 20, none), decided(2, 20, none)]
+  expect first_disagreement(old_log, [boarded, decided(1, 20, 0), decided(2, 20, 0)])?.at == 1
+}
+
+test "a difference between the simulators isn't blamed on a dispatcher" {
+  expect first_disagreement([boarded], [Event { ..boarded, tick: 1 }]) fails OutOfStep { at: 0 }
+  expect first_disagreement([boarded], [decided(0, 20, 0)]) fails OutOfStep { at: 0 }
+  expect first_disagreement([boarded], [boarded, boarded]) fails OutOfStep { at: 1 }
+  expect first_disagreement([decided(0, 20, none, floor: 1)], [decided(0, 20, 0)]) fails OutOfStep {
+    at: 0,
+  }
+}
+
+test "a tie is broken differently only when the fault is on" {
+  sound = Scenario { site: :office, fault: none, passengers: passengers_of([(3, 0, 5)]) }
+  expect compare(sound).disagreement is none
+
+  found = compare(Scenario { ..sound, fault: :last_tie }).disagreement else panic("they agreed")
+  expect (found.tick, found.passenger) == (30, 0)
+  expect found.old_answer.car == 3 and found.new_answer.car == 0
+}
+
+test "every fault is caught in a crowded tower" {
+  passengers = traffic.generate(Site.tower.building(), :crowds, 300, 1)
+  expect compare(Scenario { site: :tower, fault: each(Fault.all), passengers }).disagreement
+    is not none
+}
