@@ -1,0 +1,75 @@
+// Cuts a list of passengers down to a small one that still fails a test.
+import ./passenger { Passenger }
+
+// `disagrees` must always give the same answer for the same passengers.
+pub fn shrink<E>(
+  passengers: [Passenger],
+  disagrees: fn([Passenger]) -> Bool fails E,
+) -> List<Passenger> {
+  // The result still shows a disagreement, and loses it without any one of its passengers.
+  claim if succeeds and disagrees(passengers) returns true { disagrees(result) }
+  claim if succeeds {
+    every i in 0..result.size { not disagrees(without(result, i, i + 1)) }
+  }
+
+  var best = copy passengers, length = passengers.size / 2
+  while length > 1 {
+    invariant if disagrees(passengers) returns true { disagrees(best) }
+
+    _ = remove_runs(edit best, length, disagrees)
+    length = min(length, best.size) / 2
+  }
+
+  // Removing one passenger can make another one needless, so this goes on until nothing changes.
+  loop {
+    invariant if disagrees(passengers) returns true { disagrees(best) }
+
+    if not remove_runs(edit best, 1, disagrees) { return best }
+  }
+}
+
+// Tries removing each run of `length` passengers, from the last to the first. Returns whether any
+// was removed.
+fn remove_runs<E>(
+  edit best: List<Passenger>,
+  length: Size,
+  disagrees: fn([Passenger]) -> Bool fails E,
+) -> Bool {
+  require length >= 1
+  claim if succeeds {
+    if result { disagrees(best) } else { best == old best }
+  }
+
+  claim if succeeds and not result and length == 1 {
+    every i in 0..best.size { not disagrees(without(best, i, i + 1)) }
+  }
+
+  var end = best.size, has_changed = false
+  while end > 0 {
+    invariant end <= best.size
+    invariant if has_changed { disagrees(best) } else { best == old best }
+    invariant if not has_changed and length == 1 {
+      every i in end..best.size { not disagrees(without(best, i, i + 1)) }
+    }
+
+    start = max(end - length, 0)
+    candidate = without(best, start, end)
+    if disagrees(candidate) {
+      best = candidate
+      has_changed = true
+    }
+
+    end = start
+  }
+
+  has_changed
+}
+
+fn without(passengers: [Passenger], start: Size, end: Size) -> List<Passenger> {
+  require start <= end <= passengers.size
+  claim result == passengers[..start] + passengers[end..]
+
+  var rest = copy passengers
+  rest.remove_range(start, end)
+  rest
+}
