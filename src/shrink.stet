@@ -1,5 +1,6 @@
 // Cuts a list of passengers down to a small one that still fails a test.
 import ./passenger { Passenger }
+import ./simplification
 
 // `disagrees` must always give the same answer for the same passengers.
 pub fn shrink<E>(
@@ -20,12 +21,36 @@ pub fn shrink<E>(
     length = min(length, best.size) / 2
   }
 
-  // Removing one passenger can make another one needless, so this goes on until nothing changes.
+  // Any change can make another passenger needless, so this goes on until nothing changes.
   loop {
     invariant if disagrees(passengers) returns true { disagrees(best) }
 
-    if not remove_runs(edit best, 1, disagrees) { return best }
+    if remove_runs(edit best, 1, disagrees) { continue }
+    if not simplify_trips(edit best, disagrees) { return best }
   }
+}
+
+// Tries each simplification in turn. Returns whether any was kept.
+fn simplify_trips<E>(
+  edit best: List<Passenger>,
+  disagrees: fn([Passenger]) -> Bool fails E,
+) -> Bool {
+  claim if succeeds {
+    if result { disagrees(best) } else { best == old best }
+  }
+
+  var has_changed = false
+  for change in simplification.list_for(best) {
+    invariant if has_changed { disagrees(best) } else { best == old best }
+
+    candidate = change.apply(best) else continue
+    if disagrees(candidate) {
+      best = candidate
+      has_changed = true
+    }
+  }
+
+  has_changed
 }
 
 // Tries removing each run of `length` passengers, from the last to the first. Returns whether any

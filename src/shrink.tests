@@ -9,10 +9,28 @@ test "a few passengers are found among a thousand, in few tries" {
     [17, 500, 998].all(second => passengers.any(passenger => passenger.second == second))
   })
 
-  expect small == calls_at([17, 500, 998]) and tries < 100
+  expect small == calls_at([17, 500, 998])
+  expect tries < 100 + simplification.list_for(small).size
 }
 
 test "a passenger is tried again once an earlier one has gone" {
   failing = [calls_at([1, 2, 3]), calls_at([2, 3]), calls_at([2])]
   expect shrink(failing[0], passengers => failing.any(one => one == passengers)) == calls_at([2])
+}
+
+test "times and floors are brought down as far as the test allows" {
+  small = shrink(passengers_of([(400, 9, 20), (1000, 17, 6)]), passengers => {
+    [first, second] = passengers else return false
+    second.second - first.second >= 7 and second.trip.from >= second.trip.to + 3
+  })
+
+  expect small == passengers_of([(0, 0, 1), (7, 3, 0)])
+}
+
+test "a passenger who is needless only after a trip is simplified is removed" {
+  small = shrink(passengers_of([(0, 0, 9), (0, 0, 9)]), passengers => {
+    passengers.size == 2 or passengers == passengers_of([(0, 0, 1)])
+  })
+
+  expect small == passengers_of([(0, 0, 1)])
 }

@@ -1,0 +1,34 @@
+import ./helpers { World, passengers_of }
+import ./passenger { is_runnable }
+
+fn applied(simplification: Simplification) -> Text? {
+  simpler = try simplification.apply(passengers_of([(2, 0, 5), (6, 5, 3), (7, 4, 8)]))
+  simpler.map(one => "{one.second}:{one.trip.from}>{one.trip.to}").join(" ")
+}
+
+test applied {
+  :all_earlier(1, 4) => "2:0>5 2:5>3 3:4>8"
+  :all_earlier(1, 5) => none
+  :one_earlier(1, 4) => "2:0>5 2:5>3 7:4>8"
+  :close_up(5)       => "2:0>4 6:4>3 7:4>7"
+  :renumber(5, 1)    => "2:0>1 6:1>3 7:4>8"
+  :renumber(5, 3)    => none
+  :renumber(6, 1)    => none
+  :origin(2, 0)      => "2:0>5 6:5>3 7:0>8"
+  :destination(2, 1) => "2:0>5 6:5>3 7:4>1"
+  :destination(1, 4) => none
+}
+
+fn weight(passengers: [Passenger]) -> Int {
+  passengers.sum(passenger => passenger.second + passenger.trip.from + passenger.trip.to)
+}
+
+test "edits only ever simplify, and leave passengers that can be run" (world: World, mask: u64) {
+  var passengers = world.passengers()
+  for at, simplification in list_for(world.passengers()) {
+    simpler = simplification.apply(passengers) else continue
+    expect simpler.size == passengers.size and weight(simpler) < weight(passengers)
+    expect is_runnable(world.building(), simpler)
+    if (mask >> (at % 64)) & 1 == 1 { passengers = simpler }
+  }
+}
