@@ -3,6 +3,7 @@ import ./dispatch { Answer, Status }
 import ./event { Event }
 import ./old_simulator { OldSimulator }
 import ./scenario { Scenario }
+import ./shrink
 import ./simulator
 
 pub data Comparison { old_log: List<Event>, new_log: List<Event>, disagreement: Disagreement? }
@@ -83,4 +84,17 @@ spec fn is_logged(log: [Event], found: Disagreement, answer: Answer) -> Bool {
     and event.what is :decided(cars, logged)
     and cars == found.cars
     and logged == answer
+}
+
+// Returns a small scenario that still has a disagreement, given one that has this one.
+pub fn smallest_case(scenario: Scenario, found: Disagreement) -> Scenario {
+  Scenario { site, fault, .. } = scenario
+
+  // Calls are answered in order, so later passengers played no part.
+  involved = scenario.passengers[..found.passenger + 1]
+  passengers = shrink.shrink(involved, candidate => {
+    compare(Scenario { site, fault, passengers: candidate }).disagreement is not none
+  })
+
+  Scenario { site, fault, passengers }
 }

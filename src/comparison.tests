@@ -1,5 +1,5 @@
 import ./building { Site }
-import ./helpers { passengers_of }
+import ./helpers { World, passengers_of }
 import ./old_simulator { Fault }
 import ./traffic
 
@@ -37,8 +37,39 @@ test "a tie is broken differently only when the fault is on" {
   expect found.old_answer.car == 3 and found.new_answer.car == 0
 }
 
-test "every fault is caught in a crowded tower" {
-  passengers = traffic.generate(Site.tower.building(), :crowds, 300, 1)
+test "every fault is caught at lunchtime in the tower" {
+  passengers = traffic.generate(Site.tower.building(), :lunch, 300, 1)
   expect compare(Scenario { site: :tower, fault: each(Fault.all), passengers }).disagreement
     is not none
+}
+
+// Shrinks the scenario, and checks the result by running both real simulators again.
+fn checked_smallest_case(scenario: Scenario) -> Scenario? {
+  small = smallest_case(scenario, try compare(scenario).disagreement)
+  expect small.site == scenario.site and small.fault == scenario.fault
+  expect compare(small).disagreement is not none
+  for index in 0..small.passengers.size {
+    var passengers = copy small.passengers
+    _ = passengers.remove(index)
+    expect compare(Scenario { ..small, passengers }).disagreement is none
+  }
+
+  small
+}
+
+test "each fault shrinks to a short case that needs all of its passengers" {
+  set_time_limit(120s)
+  fault = each(Fault.all)
+  site: Site = if fault is :short_mask { :tower } else { :flats }
+  passengers = traffic.generate(site.building(), :morning, 100, 1)
+  small = checked_smallest_case(Scenario { site, fault, passengers }) else panic("they agreed")
+  expect small.passengers.size <= 9
+}
+
+test "any disagreement shrinks to a case that needs all of its passengers" (
+  world: World,
+  fault: Fault,
+) {
+  set_time_limit(120s)
+  _ = checked_smallest_case(Scenario { site: :hospital, fault, passengers: world.passengers() })
 }

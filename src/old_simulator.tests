@@ -43,7 +43,7 @@ test "old and new agree in a crowd that has both kinds of tie, and fills every c
 
 test "each fault changes the old simulator's run" {
   building = Site.tower.building()
-  passengers = traffic.generate(building, :crowds, 300, 1)
+  passengers = traffic.generate(building, :lunch, 300, 1)
   expect OldSimulator.run(building, passengers, each(Fault.all))
     != OldSimulator.run(building, passengers, none)
 }

@@ -7,11 +7,11 @@ import ./passenger { Passenger, Trip }
 // People call in groups of up to `group`, all in one second and from one floor. `load` is how many
 // people call each minute for every 100 seats in the building's cars.
 pub table Pattern | from_lobby: Int | to_lobby: Int | group: Int | load: Int {
-  morning         | 85              | 5             | 1          | 50
-  lunch           | 45              | 45            | 3          | 50
-  evening         | 5               | 85            | 1          | 50
+  morning         | 85              | 5             | 1          | 100
+  lunch           | 45              | 45            | 3          | 100
+  evening         | 5               | 85            | 1          | 100
   quiet           | 20              | 20            | 1          | 10
-  crowds          | 40              | 20            | 20         | 80
+  crowds          | 40              | 20            | 20         | 100
 }
 
 pub fn generate(building: Building, pattern: Pattern, count: Size, seed: Int) -> List<Passenger> {
