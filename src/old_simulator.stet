@@ -13,6 +13,9 @@ pub table Fault | summary: Str {
   deaf_top      | "a call from the top floor is never answered"
 }
 
+// The name as it's written on the command line and in a case file.
+pub fn Fault.spelling(self) -> Text { @name.replace("_", "-") }
+
 pub port OldSimulator {
   // Returns the log of the whole run. It ends early if a fault leaves a call held for good.
   run(building: Building, passengers: [Passenger], fault: Fault?) readonly -> List<Event>

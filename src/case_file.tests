@@ -1,0 +1,41 @@
+import ./helpers { World, passengers_of }
+
+test "what's saved reads back the same" (world: World, fault: Fault?) {
+  scenario = Scenario { site: :office, fault, passengers: world.passengers() }
+  expect parse(format(scenario)) == scenario
+}
+
+test "a case is written with a line for each passenger" {
+  expect format(Scenario { site: :flats, fault: :last_tie, passengers: passengers_of([(3, 0, 5)]) })
+    == "building flats\nfault last-tie\n# second, from floor, to floor\n3 0 5\n"
+}
+
+test "a file written by hand may have comments, loose spacing and calls out of order" {
+  scenario = parse("\u{feff}# Monday\r\n\r\nbuilding  flats\r\n9 5 0 # late\n 2\t3 1\n2 0 1")
+  expect scenario.fault is none
+  expect scenario.passengers == passengers_of([(2, 3, 1), (2, 0, 1), (9, 5, 0)])
+}
+
+fn refusal(text: Str) -> (Int, Problem)? {
+  _ = parse(text) catch e { return (e.number, e.problem) }
+  none
+}
+
+test refusal {
+  ""                                         => (1, :no_building)
+  "0 0 1\nbuilding flats"                    => (1, :no_building)
+  "building shed"                            => (1, :bad_building)
+  "building flats"                           => none
+  "building flats\nbuilding tower"           => (2, :repeated)
+  "building flats\nfault overfill\nfault beeline" => (3, :repeated)
+  "building flats\nfault gremlins"           => (2, :bad_fault)
+  "building flats\n0 0"                      => (2, :bad_passenger)
+  "building flats\n-1 0 1"                   => (2, :bad_passenger)
+  "building flats\n1.5 0 1"                  => (2, :bad_passenger)
+  "building flats\n1000000000000000 0 5"     => none
+  "building flats\n1000000000000001 0 5"     => (2, :bad_second)
+  "building flats\n99999999999999999999 0 5" => (2, :bad_second)
+  "building flats\n0 0 6"                    => (2, :bad_floor)
+  "building flats\n0 6 0"                    => (2, :bad_floor)
+  "building flats\n0 3 3"                    => (2, :going_nowhere)
+}
