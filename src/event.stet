@@ -1,5 +1,6 @@
 // The log of a run. Passengers and cars are given by their positions in their lists.
 import ./dispatch { Answer, Status }
+import ./passenger { Passenger }
 
 pub data Event { tick: Size, passenger: Size, what: What }
 
@@ -16,4 +17,16 @@ pub fn Event.fits(self, car_count: Int, passenger_count: Int) -> Bool {
       and (answer.car is none or answer.car is some(car) and car < car_count)
     :boarded(car) | :arrived(car) => car < car_count
   }
+}
+
+// How many ticks each passenger waited for a car, or none if they never boarded one.
+pub fn waits(log: [Event], passengers: [Passenger]) -> List<Int?> {
+  var ticks = List<Int?>.filled(passengers.size, none)
+  for event in log {
+    if event.what is :boarded(_) {
+      ticks[event.passenger] = event.tick - passengers[event.passenger].call_tick()
+    }
+  }
+
+  ticks
 }

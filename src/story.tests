@@ -1,0 +1,63 @@
+import ./building { Floor }
+import ./helpers { passengers_of }
+import ./old_simulator { Fault }
+
+fn story_of(fault: Fault, trips: [(Size, Floor, Floor)]) -> Text {
+  scenario = Scenario { site: :flats, fault, passengers: passengers_of(trips) }
+  runs = comparison.compare(scenario)
+  tell(scenario, runs, runs.disagreement else panic("they agreed"))
+}
+
+test "a story shows the shared past, both choices and both futures" {
+  expect story_of(:beeline, [(0, 0, 2), (5, 0, 2)]) == """
+    Building: flats, floors 0 to 5, 2 cars for 4 people each, all starting at floor 0
+    Fault in the old dispatcher: beeline (a busy car is priced as if it could turn round at once)
+
+    Passengers:
+      who  calls at  floors  old wait  new wait
+      Ann    0:00.0  0 to 2     0.0 s     0.0 s
+      Bo     0:05.0  0 to 2    17.7 s     0.0 s
+
+    At first, both runs are the same:
+      0:00.0  car A is sent for Ann
+      0:00.0  Ann gets on car A at floor 0
+
+    At 0:05.0 they disagree about Bo, who is going from floor 0 to floor 2:
+      car  where              load    stops  old cost  new cost
+      A    floor 1, going up  1 of 4  2            17        21  <- old
+      B    floor 0, idle      0 of 4  -            20        20  <- new
+      The old one sends car A, and the new one sends car B.
+      The old one prices car A at 17, and the new one at 21.
+
+    From then on:
+              with the old dispatcher        with the new dispatcher
+      0:05.0  car A is sent for Bo           car B is sent for Bo
+      0:05.0                                 Bo gets on car B at floor 0
+      0:11.3  Ann gets off car A at floor 2  Ann gets off car A at floor 2
+      0:16.3                                 Bo gets off car B at floor 2
+      0:22.7  Bo gets on car A at floor 0
+      0:34.0  Bo gets off car A at floor 2
+
+    """
+}
+
+test "a passenger whom the old dispatcher strands is said to wait forever" {
+  story = story_of(:deaf_top, [(0, 5, 0)])
+  expect story.contains("Ann    0:00.0  5 to 0   forever    15.8 s")
+  expect story.contains("The old one holds the call, and the new one sends car A.")
+  expect not story.contains("At first")
+}
+
+fn reason_for(old_costs: [Int?], old_car: Size?, new_costs: [Int?], new_car: Size?) -> Text {
+  old_answer = Answer { costs: old_costs, car: old_car }
+  new_answer = Answer { costs: new_costs, car: new_car }
+  reason(Disagreement { at: 0, tick: 0, passenger: 0, cars: [], old_answer, new_answer })
+}
+
+test reason_for {
+  [15, 20], 0, [none, 20], 1      => "Only the old one thinks that car A can take the call."
+  [none, none], none, [30, 20], 1 => "Only the new one thinks that car B can take the call."
+  [20, 25], 0, [20, 15], 1        => "The old one prices car B at 25, and the new one at 15."
+  [20, 20], 1, [20, 20], 0        => "Both find that these two cars cost the same, but they break the tie differently."
+  [20, 25], 1, [20, 25], 0        => "They agree on the costs, but the old one doesn't send the cheapest car."
+}
