@@ -1,0 +1,64 @@
+import system { FakeDisk, FakeEnv, FakeLog, FakeStdout }
+import ./motion_model { Motion, MotionModel }
+import ./old_simulator { OldSimulator }
+
+with Env = FakeEnv.new(),
+  Fs, Disk, FileInfo, FileControl = FakeDisk.new(),
+  Log = FakeLog.new(),
+  Stdout, Console = FakeStdout.new()
+
+fn liftdiff(arguments: Str) -> u8 {
+  Env.arguments = arguments.words().map(word => "{word}")
+  Stdout.out = ""
+  main()
+}
+
+fn has_logged(message: Str) -> Bool { Log.lines.any(line => line.contains(message)) }
+
+test "with no fault, each run gets a line that says they agree" {
+  expect liftdiff("compare --runs 2") == 0
+  expect Stdout.out == """
+    office, morning, seed 1: they agree on 200 calls (4 tied, 143 with a car full, 52 held); longest wait 95.9 s
+    office, morning, seed 2: they agree on 200 calls (10 tied, 161 with a car full, 47 held); longest wait 89.7 s
+
+    """
+}
+
+test "no passengers is no disagreement" {
+  expect liftdiff("compare --passengers 0 --fault last-tie") == 0
+  expect Stdout.out == "office, morning, seed 1: there are no passengers\n"
+}
+
+test "the runs stop at the first disagreement, which is shrunk, told and saved" {
+  expect liftdiff("compare --fault deaf-top --runs 9 --save case") == 1
+  expect Stdout.out.contains("seed 2: they disagree at 3:34.0, on call 120 of 200\nShrunk to 1 ")
+  expect Stdout.out.contains("forever") and not Stdout.out.contains("seed 3")
+  expect io.read_text("case")
+    == "building office\nfault deaf-top\n# second, from floor, to floor\n0 11 0\n"
+}
+
+test "nothing is saved when they agree" {
+  expect liftdiff("compare --passengers 5 --save case") == 0 and not io.exists("case")
+}
+
+test "a case that can't be saved is an error" {
+  expect liftdiff("compare --passengers 5 --fault last-tie --save missing/case") == 2
+  expect has_logged("can't save missing/case: no such file or folder")
+}
+
+test "bad options are refused" {
+  option = each("--runs 0", "--passengers -1", "--building shed", "--fault gremlins")
+  expect liftdiff("compare {option}") == 2 and Stdout.out == ""
+}
+
+test "a motion model that breaks a limit stops the comparison" {
+  MotionModel.step.answer_next(Motion { height: 251, speed: 251 })
+  expect liftdiff("compare --passengers 1") == 3
+  expect has_logged("office, morning, seed 1: at 0:08.0, car A broke the speed limit")
+}
+
+test "an old simulator that loses its passengers isn't said to agree" {
+  OldSimulator.run.answer_next([])
+  expect liftdiff("compare --passengers 1") == 3
+  expect has_logged("the simulators differ at event 1, but not over an assignment")
+}

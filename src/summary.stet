@@ -1,0 +1,39 @@
+// One line for a comparison that has no story to tell.
+import ./dispatch { Answer }
+import ./event { Event }
+import ./passenger { Passenger }
+import ./simulator { Incident }
+import ./wording { car_letter, clock, person, seconds }
+
+// Counts the hard cases too, so that a reader can see whether the traffic had any.
+pub fn agreement(passengers: [Passenger], log: [Event]) -> Text {
+  var ties = 0, with_full_car = 0, held = Set<Size>()
+  for event in log {
+    :decided(_, answer) = event.what else continue
+    if answer.car is none {
+      held.add(event.passenger)
+      continue
+    }
+
+    if is_tie(answer) { ties += 1 }
+    if answer.costs.has(none) { with_full_car += 1 }
+  }
+
+  waits = event.waits(log, passengers).map(wait => wait else panic("a run ends when all arrive"))
+  longest = waits.max() else return "there are no passengers"
+  "they agree on {passengers.size.with_noun("call")} ({ties.with_commas()} tied, "
+    + "{with_full_car.with_commas()} with a car full, {held.size.with_commas()} held); "
+    + "longest wait {seconds(longest)}"
+}
+
+fn is_tie(answer: Answer) -> Bool {
+  answer.car is some(sent) and answer.costs.count(cost => cost == answer.costs[sent]) > 1
+}
+
+pub fn incident(what: Incident) -> Text {
+  match what {
+    :unsafe_step(tick, car, hazard) => "at {clock(tick)}, car {car_letter(car)} {hazard.message}"
+    :overdue(tick, car, passenger) =>
+      "at {clock(tick)}, car {car_letter(car)} is overdue to deliver {person(passenger)}"
+  }
+}
