@@ -16,7 +16,9 @@ import ./wording { clock }
 // disagreement. Exits with 0 if they agree, 1 if they don't, 2 for a bad option or file, and 3 if a
 // simulation went wrong.
 type Command =
-  | compare(Compare)  // generate traffic, and shrink the first disagreement
+  | compare(Compare)                // generate traffic, and shrink the first disagreement
+  | replay(file: cli.File)          // run a case file exactly as it is
+  | shrink(file: cli.File, Shrink)  // run a case file, and shrink its disagreement
 
 data Compare {
   building: Site = :office,
@@ -26,6 +28,10 @@ data Compare {
   runs: Runs = 1,         // how many seeds to try
   fault: Fault?,          // a bug to switch on in the old dispatcher
   save: cli.File?,        // where to write the shrunken case
+}
+
+data Shrink {
+  save: cli.File?,  // where to write the shrunken case
 }
 
 type Runs = u32 where it >= 1, "must be at least 1"
@@ -57,6 +63,8 @@ fn main() -> u8 {
 fn run(command: Command) -> Outcome {
   match command {
     :compare(options) => compare_traffic(options)
+    :replay(file) => replay(file.path())
+    :shrink(file, options) => shrink_file(file.path(), options.save?.path())
   }
 }
 
@@ -73,6 +81,35 @@ fn compare_traffic(options: Compare) -> Outcome {
   }
 
   :agreed
+}
+
+fn replay(path: Path) -> Outcome {
+  scenario = read_case(path)
+  runs = compare_and_say("{path}", scenario)
+  found = runs.disagreement else return :agreed
+  Console.print("\n{story.tell(scenario, runs, found).trim_end()}")
+  :disagreed
+}
+
+fn shrink_file(path: Path, save: Path?) -> Outcome {
+  scenario = read_case(path)
+  if save is some(output) {
+    is_input = io.is_same_file(path, output) catch e { fail bad_input("can't save {e.unquoted()}") }
+    if is_input {
+      fail bad_input("--save would overwrite the file that's being shrunk")
+    }
+  }
+
+  found = compare_and_say("{path}", scenario).disagreement else return :agreed
+  shrink_and_tell("{path}", scenario, found, save)
+  :disagreed
+}
+
+fn read_case(path: Path) -> Scenario {
+  text = io.read_text(path) catch e { fail bad_input("can't read {e.unquoted()}") }
+  case_file.parse(text) catch e {
+    fail bad_input("{path}, line {e.number}: {e.problem.message}")
+  }
 }
 
 // Compares the dispatchers, and prints a line that says whether they agree.

@@ -62,3 +62,38 @@ test "an old simulator that loses its passengers isn't said to agree" {
   expect liftdiff("compare --passengers 1") == 3
   expect has_logged("the simulators differ at event 1, but not over an assignment")
 }
+
+test "a saved case replays as the same story" {
+  expect liftdiff("compare --fault overfill --save case") == 1
+  (_, some(told)) = Stdout.out.utf8_lossy().cut_text("\n\n") else panic("there's no story")
+  story = "{told}"
+  expect liftdiff("replay case") == 1
+  expect Stdout.out == "case: they disagree at 0:00.0, on call 9 of 9\n\n{story}"
+}
+
+const recorded = "building flats\nfault load-blind\n10 0 4\n10 0 5\n90 3 0\n"
+
+test "replay leaves a case as it is, and shrink cuts it down" {
+  io.save("case", recorded)
+  expect liftdiff("replay case") == 1 and Stdout.out.contains("Cy gets off")
+  expect liftdiff("shrink case --save small") == 1 and not Stdout.out.contains("Cy")
+  expect io.read_text("small").ends_with("floor\n0 0 1\n0 0 2\n")
+}
+
+test "a case agrees once its fault is taken out" {
+  io.save("case", recorded.replace("fault", "# fault"))
+  expect liftdiff("{each("replay", "shrink")} case") == 0
+  expect Stdout.out.starts_with("case: they agree on 3 calls")
+}
+
+test "shrink won't overwrite its input" {
+  io.save("case", recorded)
+  expect liftdiff("shrink case --save ./case") == 2 and io.read_text("case") == recorded
+}
+
+test "a missing or damaged file is named" {
+  expect liftdiff("replay case") == 2 and has_logged("can't read case: no such file or folder")
+  io.save("case", "building flats\n0 0 6\n")
+  expect liftdiff("replay case") == 2
+  expect has_logged("case, line 2: the building has no such floor")
+}

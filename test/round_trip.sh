@@ -1,0 +1,32 @@
+#!/bin/sh
+# For every fault, the built program catches it and saves a case. That case disagrees when it's
+# replayed, and agrees when any one of its passengers is removed.
+set -e
+
+expect_exit() {
+  expected=$1
+  shift
+  status=0
+  "$PROGRAM" "$@" > output || status=$?
+  if [ "$status" != "$expected" ]; then
+    echo "liftdiff $* exited with $status, not $expected" >&2
+    exit 1
+  fi
+}
+
+for building in flats hospital office tower; do
+  for fault in last-tie load-blind overfill beeline short-mask deaf-top; do
+    options="--building $building --traffic lunch --runs 10 --fault $fault"
+    if [ $fault = short-mask ] && [ $building != tower ]; then
+      expect_exit 0 compare $options  # Only the tower has a floor above 15.
+      continue
+    fi
+
+    expect_exit 1 compare $options --save case
+    expect_exit 1 replay case
+    for line in $(grep -n '^[0-9]' case | cut -d: -f1); do
+      sed "${line}d" case > smaller
+      expect_exit 0 replay smaller
+    done
+  done
+done
