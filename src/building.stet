@@ -19,12 +19,14 @@ pub data Building {
 
 pub fn Building.height_of(self, floor: Floor) -> Int { floor * @floor_height }
 
+// `rush` is how many people call each minute in a rush hour. It's a little less than the cars can
+// carry, so they often fill, but the queue doesn't grow without end.
 pub table Site | top_floor: Floor | cars: Positive | capacity: Positive | floor_height: Positive
-    | max_speed: Positive | acceleration: Positive | door_ticks: Positive {
-  flats    | 5  | 2 | 4  | 2800 | 100 | 6  | 40
-  hospital | 7  | 3 | 2  | 4000 | 160 | 5  | 80
-  office   | 11 | 4 | 8  | 3500 | 250 | 10 | 30
-  tower    | 29 | 6 | 12 | 3800 | 600 | 12 | 30
+    | max_speed: Positive | acceleration: Positive | door_ticks: Positive | rush: Positive {
+  flats    | 5  | 2 | 4  | 2800 | 100 | 6  | 40 | 8
+  hospital | 7  | 3 | 2  | 4000 | 160 | 5  | 80 | 5
+  office   | 11 | 4 | 8  | 3500 | 250 | 10 | 30 | 24
+  tower    | 29 | 6 | 12 | 3800 | 600 | 12 | 30 | 34
 }
 
 pub fn Site.building(self) -> Building {

@@ -38,7 +38,7 @@ test "a tie is broken differently only when the fault is on" {
 }
 
 test "every fault is caught at lunchtime in the tower" {
-  passengers = traffic.generate(Site.tower.building(), :lunch, 300, 1)
+  passengers = traffic.generate(Site.tower, :lunch, 300, 1)
   expect compare(Scenario { site: :tower, fault: each(Fault.all), passengers }).disagreement
     is not none
 }
@@ -61,7 +61,7 @@ test "each fault shrinks to a short case that needs all of its passengers" {
   set_time_limit(120s)
   fault = each(Fault.all)
   site: Site = if fault is :short_mask { :tower } else { :flats }
-  passengers = traffic.generate(site.building(), :morning, 100, 1)
+  passengers = traffic.generate(site, :morning, 100, 1)
   small = checked_smallest_case(Scenario { site, fault, passengers }) else panic("they agreed")
   expect small.passengers.size <= 9
 }

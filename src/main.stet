@@ -72,7 +72,7 @@ fn compare_traffic(options: Compare) -> Outcome {
   Compare { building: site, traffic: pattern, fault, .. } = options
   for offset in 0..options.runs {
     seed = Int(options.seed) + offset
-    passengers = traffic.generate(site.building(), pattern, options.passengers, seed)
+    passengers = traffic.generate(site, pattern, options.passengers, seed)
     scenario = Scenario { site, fault, passengers }
     label = "{site.name}, {pattern.name}, seed {seed}"
     found = compare_and_say(label, scenario).disagreement else continue

@@ -18,8 +18,8 @@ fn has_logged(message: Str) -> Bool { Log.lines.any(line => line.contains(messag
 test "with no fault, each run gets a line that says they agree" {
   expect liftdiff("compare --runs 2") == 0
   expect Stdout.out == """
-    office, morning, seed 1: they agree on 200 calls (4 tied, 143 with a car full, 52 held); longest wait 95.9 s
-    office, morning, seed 2: they agree on 200 calls (10 tied, 161 with a car full, 47 held); longest wait 89.7 s
+    office, morning, seed 1: they agree on 200 calls (16 tied, 34 with a car full, 0 held); longest wait 47.1 s
+    office, morning, seed 2: they agree on 200 calls (11 tied, 50 with a car full, 0 held); longest wait 39.0 s
 
     """
 }
@@ -30,9 +30,9 @@ test "no passengers is no disagreement" {
 }
 
 test "the runs stop at the first disagreement, which is shrunk, told and saved" {
-  expect liftdiff("compare --fault deaf-top --runs 9 --save case") == 1
-  expect Stdout.out.contains("seed 2: they disagree at 3:34.0, on call 120 of 200\nShrunk to 1 ")
-  expect Stdout.out.contains("forever") and not Stdout.out.contains("seed 3")
+  expect liftdiff("compare --fault deaf-top --passengers 50 --runs 9 --save case") == 1
+  expect Stdout.out.contains("seed 3: they disagree at 0:11.0, on call 4 of 50\nShrunk to 1 ")
+  expect Stdout.out.contains("forever") and not Stdout.out.contains("seed 4")
   expect io.read_text("case")
     == "building office\nfault deaf-top\n# second, from floor, to floor\n0 11 0\n"
 }

@@ -1,7 +1,6 @@
-import ./building { Site }
 import ./passenger { is_runnable }
 
-const office = Site.office.building()
+const office = Site.office
 
 test "traffic has the size asked for, in order, on real floors" (
   site: Site,
@@ -9,7 +8,7 @@ test "traffic has the size asked for, in order, on real floors" (
   count: u8,
   seed: Int,
 ) {
-  passengers = generate(site.building(), pattern, count, seed)
+  passengers = generate(site, pattern, count, seed)
   expect passengers.size == count and is_runnable(site.building(), passengers)
 }
 
@@ -25,7 +24,7 @@ test "people go up in the morning and down in the evening" {
 
 test "people call at the pattern's rate, to within a tenth" {
   pattern = each(Pattern.all)
-  expected_seconds = 10_000 * 60 * 100 / (32 * pattern.load)
+  expected_seconds = 10_000 * 60 * 100 / (24 * pattern.load)
   seconds = generate(office, pattern, 10_000, 1)[9999].second
   expect (seconds - expected_seconds).abs() < expected_seconds / 10
 }
