@@ -64,11 +64,11 @@ test "an old simulator that loses its passengers isn't said to agree" {
 }
 
 test "a saved case replays as the same story" {
-  expect liftdiff("compare --fault overfill --save case") == 1
+  expect liftdiff("compare --building flats --fault overfill --save case") == 1
   (_, some(told)) = Stdout.out.utf8_lossy().cut_text("\n\n") else panic("there's no story")
   story = "{told}"
   expect liftdiff("replay case") == 1
-  expect Stdout.out == "case: they disagree at 0:00.0, on call 9 of 9\n\n{story}"
+  expect Stdout.out == "case: they disagree at 0:00.0, on call 5 of 5\n\n{story}"
 }
 
 const recorded = "building flats\nfault load-blind\n10 0 4\n10 0 5\n90 3 0\n"

@@ -1,5 +1,5 @@
-// Small edits that make a list of passengers easier to follow. Each lowers some times or floors and
-// raises none, so they can't go on forever, and each keeps the passengers in order.
+// Small edits that make a list of passengers easier to follow. Each lowers some times or floors, or
+// turns a trip upward, so they can't go on forever. Each keeps the passengers in order.
 import ./building { Floor }
 import ./passenger { Passenger, Trip }
 
@@ -8,6 +8,7 @@ pub type Simplification =
   | one_earlier(index: Size, seconds: Size)
   | close_up(floor: Floor)                // this floor and those above it go down by one
   | renumber(floor: Floor, lower: Floor)  // in every trip, which keeps a group together
+  | turn_upward(index: Size)
   | origin(index: Size, lower: Floor)
   | destination(index: Size, lower: Floor)
 
@@ -29,6 +30,7 @@ pub fn list_for(passengers: [Passenger]) -> List<Simplification> {
   }
 
   for index, passenger in passengers {
+    edits.push(:turn_upward(index))
     for lower in 0..passenger.trip.from { edits.push(:origin(index, lower)) }
     for lower in 0..passenger.trip.to { edits.push(:destination(index, lower)) }
   }
@@ -55,6 +57,7 @@ pub fn Simplification.apply(self, passengers: [Passenger]) -> List<Passenger>? {
         if from == floor { from = lower }
         if to == floor { to = lower }
       }
+      :turn_upward(index) => if at == index and from > to { swap(edit from, edit to) }
       :origin(index, lower) => if at == index { from = min(from, lower) }
       :destination(index, lower) => if at == index { to = min(to, lower) }
     }

@@ -14,13 +14,16 @@ test applied {
   :renumber(5, 1)    => "2:0>1 6:1>3 7:4>8"
   :renumber(5, 3)    => none
   :renumber(6, 1)    => none
+  :turn_upward(1)    => "2:0>5 6:3>5 7:4>8"
+  :turn_upward(2)    => none
   :origin(2, 0)      => "2:0>5 6:5>3 7:0>8"
   :destination(2, 1) => "2:0>5 6:5>3 7:4>1"
   :destination(1, 4) => none
 }
 
+// A trip down weighs more than the same trip up.
 fn weight(passengers: [Passenger]) -> Int {
-  passengers.sum(passenger => passenger.second + passenger.trip.from + passenger.trip.to)
+  passengers.sum(passenger => passenger.second + 2 * passenger.trip.from + passenger.trip.to)
 }
 
 test "edits only ever simplify, and leave passengers that can be run" (world: World, mask: u64) {
