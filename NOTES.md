@@ -18,3 +18,18 @@
 5. When the dispatchers differ, I'm told, and I'm shown the first call that they differ on.
 6. A shrunken case still shows the disagreement when I replay it.
 7. If I remove any one passenger from a shrunken case, the disagreement disappears.
+
+## Other rules
+- Every run starts with all cars at floor 0. A car with nothing to do stays where it is.
+- Calls come on whole seconds, and those in the same second are answered in the order listed.
+- A car that has been sent is never swapped for another.
+- A moving car's floor is the next one that it can still stop at.
+- Doors stay open for the building's door time after the last person steps through them.
+- `--runs` tries seeds upward from `--seed`, and stops at the first disagreement.
+- `--save` writes only when there's a disagreement, and replaces any file of that name. `shrink`
+  refuses to save over its own input.
+- A case file names its building before its passengers. They may be in any order of time, up to
+  second 10^15, and `#` starts a comment.
+- People are named in the order that they call, so names change when a case is shrunk.
+- A shrunken case has no passenger to spare, but it may not be the smallest case there is.
+- A cost of `-` means that the dispatcher thinks that the car can't take the call.
