@@ -89,9 +89,9 @@ floors).
   is only tested.
 - Two logs are said to agree only if all their assignments and rides match. A reported disagreement
   is in both logs, and is the first.
-- Given any test that always gives the same answer, the shrinker's result still fails it, and passes
-  without any one passenger. The real test calls Rust, which no proof sees, so for real cases this
-  is only tested.
+- The shrinker returns either the passengers that it was given or a list that it has replayed and
+  seen disagree. It has also replayed that list without each passenger in turn, and seen agreement.
+  That a later replay gives the same answer depends on the Rust, and is only tested.
 
 **Checked on every run,** which stops with exit code 3 otherwise:
 - At each step, the new simulator's cars are inside their shafts and their limits of speed and

@@ -1,21 +1,24 @@
-// Cuts a list of passengers down to a small one that still fails a test.
+// Cuts a list of passengers down to a small one that still shows a disagreement.
 import ./passenger { Passenger }
 import ./simplification
 
-// `disagrees` must always give the same answer for the same passengers.
+// `disagrees` must be true of `passengers`, and always give the same answer for the same list.
 pub fn shrink<E>(
   passengers: [Passenger],
   disagrees: fn([Passenger]) -> Bool fails E,
 ) -> List<Passenger> {
-  // The result still shows a disagreement, and loses it without any one of its passengers.
-  claim if succeeds and disagrees(passengers) returns true { disagrees(result) }
+  // The result was seen to disagree, and was seen to agree without each one of its passengers.
   claim if succeeds {
-    every i in 0..result.size { not disagrees(without(result, i, i + 1)) }
+    result == passengers or replay(candidate: result) returned true
+  }
+
+  claim if succeeds {
+    every i in 0..result.size { replay(candidate: without(result, i, i + 1)) returned false }
   }
 
   var best = copy passengers, length = passengers.size / 2
   while length > 1 {
-    invariant if disagrees(passengers) returns true { disagrees(best) }
+    invariant best == passengers or replay(candidate: best) returned true
 
     _ = remove_runs(edit best, length, disagrees)
     length = min(length, best.size) / 2
@@ -23,7 +26,7 @@ pub fn shrink<E>(
 
   // Any change can make another passenger needless, so this goes on until nothing changes.
   loop {
-    invariant if disagrees(passengers) returns true { disagrees(best) }
+    invariant best == passengers or replay(candidate: best) returned true
 
     if remove_runs(edit best, 1, disagrees) { continue }
     if not simplify_trips(edit best, disagrees) { return best }
@@ -36,15 +39,15 @@ fn simplify_trips<E>(
   disagrees: fn([Passenger]) -> Bool fails E,
 ) -> Bool {
   claim if succeeds {
-    if result { disagrees(best) } else { best == old best }
+    if result { replay(candidate: best) returned true } else { best == old best }
   }
 
   var has_changed = false
   for change in simplification.list_for(best) {
-    invariant if has_changed { disagrees(best) } else { best == old best }
+    invariant if has_changed { replay(candidate: best) returned true } else { best == old best }
 
     candidate = change.apply(best) else continue
-    if disagrees(candidate) {
+    if replay(candidate, disagrees) {
       best = candidate
       has_changed = true
     }
@@ -62,24 +65,24 @@ fn remove_runs<E>(
 ) -> Bool {
   require length >= 1
   claim if succeeds {
-    if result { disagrees(best) } else { best == old best }
+    if result { replay(candidate: best) returned true } else { best == old best }
   }
 
   claim if succeeds and not result and length == 1 {
-    every i in 0..best.size { not disagrees(without(best, i, i + 1)) }
+    every i in 0..best.size { replay(candidate: without(best, i, i + 1)) returned false }
   }
 
   var end = best.size, has_changed = false
   while end > 0 {
     invariant end <= best.size
-    invariant if has_changed { disagrees(best) } else { best == old best }
+    invariant if has_changed { replay(candidate: best) returned true } else { best == old best }
     invariant if not has_changed and length == 1 {
-      every i in end..best.size { not disagrees(without(best, i, i + 1)) }
+      every i in end..best.size { replay(candidate: without(best, i, i + 1)) returned false }
     }
 
     start = max(end - length, 0)
     candidate = without(best, start, end)
-    if disagrees(candidate) {
+    if replay(candidate, disagrees) {
       best = candidate
       has_changed = true
     }
@@ -88,6 +91,11 @@ fn remove_runs<E>(
   }
 
   has_changed
+}
+
+// Every try goes through here, so that the claims above can speak of what was tried.
+fn replay<E>(candidate: [Passenger], disagrees: fn([Passenger]) -> Bool fails E) -> Bool {
+  disagrees(candidate)
 }
 
 fn without(passengers: [Passenger], start: Size, end: Size) -> List<Passenger> {
