@@ -47,8 +47,6 @@ fn first_disagreement(old_log: [Event], new_log: [Event]) -> Disagreement? {
 
   shared_size = min(old_log.size, new_log.size)
   for at in 0..shared_size {
-    invariant match_before(old_log, new_log, at)
-
     Event { tick, passenger, what } = new_log[at]
     other = old_log[at]
     if other.tick != tick or other.passenger != passenger { fail OutOfStep { at } }

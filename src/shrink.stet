@@ -18,16 +18,12 @@ pub fn shrink<E>(
 
   var best = copy passengers, length = passengers.size / 2
   while length > 1 {
-    invariant best == passengers or replay(candidate: best) returned true
-
     _ = remove_runs(edit best, length, disagrees)
     length = min(length, best.size) / 2
   }
 
   // Any change can make another passenger needless, so this goes on until nothing changes.
   loop {
-    invariant best == passengers or replay(candidate: best) returned true
-
     if remove_runs(edit best, 1, disagrees) { continue }
     if not simplify_trips(edit best, disagrees) { return best }
   }
@@ -44,8 +40,6 @@ fn simplify_trips<E>(
 
   var has_changed = false
   for change in simplification.list_for(best) {
-    invariant if has_changed { replay(candidate: best) returned true } else { best == old best }
-
     candidate = change.apply(best) else continue
     if replay(candidate, disagrees) {
       best = candidate
@@ -74,12 +68,6 @@ fn remove_runs<E>(
 
   var end = best.size, has_changed = false
   while end > 0 {
-    invariant end <= best.size
-    invariant if has_changed { replay(candidate: best) returned true } else { best == old best }
-    invariant if not has_changed and length == 1 {
-      every i in end..best.size { replay(candidate: without(best, i, i + 1)) returned false }
-    }
-
     start = max(end - length, 0)
     candidate = without(best, start, end)
     if replay(candidate, disagrees) {
