@@ -8,6 +8,9 @@ import ./passenger { Direction, Trip }
 pub data Booking { passenger: Size, trip: Trip, booked_at: Int, is_aboard: Bool = false }
 
 pub fn Booking.next_floor(self) -> Floor {
+  claim (result == @trip.from) == not @is_aboard
+  claim (result == @trip.to) == @is_aboard
+
   if @is_aboard { @trip.to } else { @trip.from }
 }
 
@@ -36,7 +39,18 @@ pub type Car {
 pub fn Car.new(building: Building) -> Car { Car { building } }
 
 pub fn Car.status(self) -> Status {
+  // The dispatcher is told where the car really is, and how many seats are taken.
+  claim result.floor == @position.floor and result.heading == @position.heading
   claim result.load == @bookings.size
+
+  // The stops are just the floors at which somebody has yet to get on or off, each listed once.
+  claim every floor: Floor {
+    result.stops.has(floor) == any booking in @bookings {
+      floor == booking.trip.to or (floor == booking.trip.from and not booking.is_aboard)
+    }
+  }
+
+  claim every i in 1..result.stops.size { result.stops[i - 1] < result.stops[i] }
 
   var stops = @bookings.map(booking => booking.next_floor())
   stops.append(@bookings.map(booking => booking.trip.to))

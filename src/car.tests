@@ -35,6 +35,15 @@ test "a car goes to the highest call before it turns down" {
   expect stops_for([(3, 0), (7, 3)]) == "+1@7 -1@3 +0@3 -0@0"
 }
 
+test "a car's status lists each stop once, and drops a caller's floor when they get on" {
+  var car = car_booked_for([(0, 5), (7, 2), (0, 2)])
+  expect car.status() == Status { floor: 0, heading: :up, load: 3, stops: [0, 2, 5, 7] }
+
+  _ = car.let_on()
+  car.proceed()
+  expect car.status() == Status { floor: 1, heading: :up, load: 3, stops: [2, 5, 7] }
+}
+
 test "a stream of short trips near the lobby doesn't starve a caller at the top" {
   var car = car_booked_for([(0, 1), (11, 10)]), actions = 0
   while car.bookings.any(booking => booking.passenger == 1) {

@@ -9,10 +9,16 @@ pub fn Direction.opposite(self) -> Direction {
 pub data Trip { from: Floor, to: Floor } where from != to
 
 pub fn Trip.direction(self) -> Direction {
+  claim (result is :down) == (@to < @from)
+
   if @from < @to { :up } else { :down }
 }
 
-pub fn Trip.fits(self, building: Building) -> Bool { max(@from, @to) <= building.top_floor }
+pub fn Trip.fits(self, building: Building) -> Bool {
+  claim result == (@from <= building.top_floor and @to <= building.top_floor)
+
+  max(@from, @to) <= building.top_floor
+}
 
 pub data Passenger { second: Size, trip: Trip }
 
