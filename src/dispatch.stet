@@ -1,4 +1,6 @@
 // The new dispatcher. README.md gives the policy.
+part proofs/dispatch
+
 import ./building { Floor }
 import ./passenger { Direction, Trip }
 
@@ -21,6 +23,14 @@ pub fn assign(cars: [Status], capacity: Int, trip: Trip) -> Answer {
   claim if result.car is some(sent) { sent < cars.size and cars[sent].load < capacity }
   claim if result.car is some(sent) { is_best(cars, capacity, trip, sent) }
 
+  // Each car with room is given the policy's price, which is what a story shows.
+  claim result.costs.size == cars.size and every index, car in cars {
+    match result.costs[index] {
+      some(points) => car.load < capacity and points == price(car, trip)
+      none => car.load >= capacity
+    }
+  }
+
   var best: Size? = none
   for index, car in cars {
     invariant if best is some(sent) {
@@ -42,9 +52,46 @@ pub fn assign(cars: [Status], capacity: Int, trip: Trip) -> Answer {
 spec fn is_best(cars: [Status], capacity: Int, trip: Trip, sent: Int) -> Bool {
   0 <= sent < cars.size and every index, other in cars {
     if other.load < capacity {
-      (cost(cars[sent], trip), cars[sent].load, sent) <= (cost(other, trip), other.load, index)
+      (price(cars[sent], trip), cars[sent].load, sent) <= (price(other, trip), other.load, index)
     }
   }
+}
+
+// The policy in README.md's own numbers. It shares nothing with `cost`, so that it can judge it.
+spec fn price(car: Status, trip: Trip) -> Int {
+  floors = if car.load == 0 {
+    (car.floor - trip.from).abs()
+  } else {
+    floors_swept(car.stops, trip, car.floor, car.heading)
+  }
+
+  boarding = if car.stops.has(trip.from) { 0 } else { 10 }
+  leaving = if car.stops.has(trip.to) { 0 } else { 10 }
+  2 * floors + 5 * car.stops.size + boarding + leaving
+}
+
+// Follows a busy car one floor at a time, until it's at the caller's floor and going their way. It
+// turns only when neither a stop nor the caller is further on.
+spec fn floors_swept(stops: [Floor], trip: Trip, floor: Int, heading: Direction) -> Int {
+  decreases (
+    turns_left(trip, floor, heading),
+    max(if heading is :up { 64 - floor } else { floor }, 0),
+  )
+
+  if floor == trip.from and heading == trip.direction() { return 0 }
+  if is_beyond(trip.from, floor, heading) or any stop in stops { is_beyond(stop, floor, heading) } {
+    1 + floors_swept(stops, trip, if heading is :up { floor + 1 } else { floor - 1 }, heading)
+  } else {
+    floors_swept(stops, trip, floor, if heading is :up { :down } else { :up })
+  }
+}
+
+spec fn is_beyond(other: Int, floor: Int, heading: Direction) -> Bool {
+  if heading is :up { other > floor } else { other < floor }
+}
+
+spec fn turns_left(trip: Trip, floor: Int, heading: Direction) -> Int {
+  if heading != trip.direction() { 1 } else if is_beyond(floor, trip.from, heading) { 2 } else { 0 }
 }
 
 fn rank(car: Status, trip: Trip) -> (Int, Int) { (cost(car, trip), car.load) }
@@ -54,6 +101,8 @@ const booked_stop_cost = 5
 const new_stop_cost = 10
 
 fn cost(car: Status, trip: Trip) -> Int {
+  claim result == price(car, trip)
+
   new_stops = [trip.from, trip.to].count(floor => not car.stops.has(floor))
   floor_cost * floors_away(car, trip)
     + booked_stop_cost * car.stops.size
@@ -62,12 +111,27 @@ fn cost(car: Status, trip: Trip) -> Int {
 
 // How many floors the car travels until it's at the caller's floor, going their way.
 fn floors_away(car: Status, trip: Trip) -> Int {
+  claim if car.load > 0 {
+    result == floors_swept(car.stops, trip, car.floor, car.heading)
+  }
+
+  // No car is thought to be nearer than it is.
+  claim result >= (car.floor - trip.from).abs()
+
   if car.load == 0 { return (car.floor - trip.from).abs() }
 
   highest = max(car.stops.max() else car.floor, max(car.floor, trip.from))
   lowest = min(car.stops.min() else car.floor, min(car.floor, trip.from))
   (first_turn, second_turn) = if car.heading is :up { (highest, lowest) } else { (lowest, highest) }
   has_passed = if car.heading is :up { car.floor > trip.from } else { car.floor < trip.from }
+  proof sweep_in_legs(
+    car.stops,
+    trip,
+    car.floor,
+    car.heading,
+    min(car.stops.min() else trip.from, trip.from),
+    max(car.stops.max() else trip.from, trip.from),
+  )
 
   if car.heading != trip.direction() {
     (car.floor - first_turn).abs() + (first_turn - trip.from).abs()
