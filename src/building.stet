@@ -30,6 +30,11 @@ pub table Site | top_floor: Floor | cars: Positive | capacity: Positive | floor_
 }
 
 pub fn Site.building(self) -> Building {
+  // The simulators get the building that the story and the case file speak of.
+  claim result.top_floor == @top_floor and result.cars == @cars and result.capacity == @capacity
+  claim result.floor_height == @floor_height and result.door_ticks == @door_ticks
+  claim result.max_speed == @max_speed and result.acceleration == @acceleration
+
   Building {
     top_floor: @top_floor,
     cars: @cars,

@@ -23,6 +23,29 @@ pub data Disagreement {
 pub data OutOfStep { at: Size }
 
 pub fn compare(scenario: Scenario) -> Comparison {
+  // Each log is from its own simulator, run on this scenario.
+  claim if succeeds {
+    any simulator.run(building, passengers) returned log {
+      building == scenario.site.building()
+        and passengers == scenario.passengers
+        and log == result.new_log
+    }
+  }
+
+  claim if succeeds {
+    any OldSimulator.run(building, passengers, fault) returned log {
+      building == scenario.site.building()
+        and passengers == scenario.passengers
+        and fault == scenario.fault
+        and log == result.old_log
+    }
+  }
+
+  // The verdict is about those logs.
+  claim if succeeds {
+    is_verdict(result.old_log, result.new_log, result.disagreement)
+  }
+
   building = scenario.site.building()
 
   // The new run goes first since it checks the motion model, which the old one trusts to arrive.
@@ -38,11 +61,11 @@ fn first_disagreement(old_log: [Event], new_log: [Event]) -> Disagreement? {
     == (old_log.size == new_log.size and match_before(old_log, new_log, old_log.size))
 
   // A disagreement is in both logs just as it's reported, and nothing differs before it.
-  claim if succeeds and result is some(found) {
-    found.old_answer.car != found.new_answer.car
-      and match_before(old_log, new_log, found.at)
-      and is_logged(old_log, found, found.old_answer)
-      and is_logged(new_log, found, found.new_answer)
+  claim if succeeds { is_verdict(old_log, new_log, result) }
+
+  // A disagreement is never passed off as a difference between the simulators.
+  claim if fails {
+    every found: Disagreement { not is_verdict(old_log, new_log, found) }
   }
 
   shared_size = min(old_log.size, new_log.size)
@@ -62,6 +85,17 @@ fn first_disagreement(old_log: [Event], new_log: [Event]) -> Disagreement? {
 
   if old_log.size != new_log.size { fail OutOfStep { at: shared_size } }
   none
+}
+
+// Either the whole logs match, or this is the first call that they answer differently.
+spec fn is_verdict(old_log: [Event], new_log: [Event], verdict: Disagreement?) -> Bool {
+  match verdict {
+    none => old_log.size == new_log.size and match_before(old_log, new_log, old_log.size)
+    some(found) => found.old_answer.car != found.new_answer.car
+      and match_before(old_log, new_log, found.at)
+      and is_logged(old_log, found, found.old_answer)
+      and is_logged(new_log, found, found.new_answer)
+  }
 }
 
 // The logs are the same up to `end`, but for costs, which only explain a choice.
