@@ -32,4 +32,6 @@
   second 10^15, and `#` starts a comment.
 - People are named in the order that they call, so names change when a case is shrunk.
 - A shrunken case has no passenger to spare, but it may not be the smallest case there is.
+- If a disagreement doesn't come back when the same passengers are run again, no case is told or
+  saved, and the exit code is 3.
 - A cost of `-` means that the dispatcher thinks that the car can't take the call.

@@ -2,6 +2,7 @@
 import ./dispatch { Answer, Status }
 import ./event { Event }
 import ./old_simulator { OldSimulator }
+import ./passenger { Passenger }
 import ./scenario { Scenario }
 import ./shrink
 import ./simulator
@@ -118,15 +119,73 @@ spec fn is_logged(log: [Event], found: Disagreement, answer: Answer) -> Bool {
     and logged == answer
 }
 
-// Returns a small scenario that still has a disagreement, given one that has this one.
-pub fn smallest_case(scenario: Scenario, found: Disagreement) -> Scenario {
-  Scenario { site, fault, .. } = scenario
+// A shrunken scenario, and the comparison that was made of it afterward.
+pub data Case { scenario: Scenario, runs: Comparison, found: Disagreement }
 
-  // Calls are answered in order, so later passengers played no part.
-  involved = scenario.passengers[..found.passenger + 1]
-  passengers = shrink.shrink(involved, candidate => {
+// Passengers who had shown a disagreement didn't when they were run again.
+pub data Unrepeatable {}
+
+// Returns a small scenario that still has a disagreement, given one that has this one.
+pub fn smallest_case(scenario: Scenario, found: Disagreement) -> Case {
+  claim if succeeds {
+    result.scenario.site == scenario.site and result.scenario.fault == scenario.fault
+  }
+
+  claim if succeeds { was_compared(result.scenario, result.runs, result.found) }
+  claim if succeeds { needs_everybody(result.scenario) }
+
+  // Later passengers should have played no part, since calls are answered in order. If the old
+  // simulator does look ahead, they're needed after all.
+  involved = Scenario { ..scenario, passengers: scenario.passengers[..found.passenger + 1] }
+  small = shrunken(involved) else shrunken(scenario) else fail Unrepeatable {}
+  runs = compare(small)
+  Case { scenario: small, runs, found: runs.disagreement else fail Unrepeatable {} }
+}
+
+// Returns none if the scenario has no disagreement.
+fn shrunken(scenario: Scenario) -> Scenario? {
+  // Each answer that the shrinker gets is a real comparison's.
+  claim every candidate: List<Passenger> {
+    every disagrees: Bool {
+      not shrink.replay(candidate: candidate) returned disagrees
+        or was_tried(scenario, candidate, disagrees)
+    }
+  }
+
+  claim if succeeds and result is some(small) {
+    small.site == scenario.site
+      and small.fault == scenario.fault
+      and was_tried(small, small.passengers, true)
+      and needs_everybody(small)
+  }
+
+  Scenario { site, fault, .. } = scenario
+  passengers = try shrink.shrink(scenario.passengers, candidate => {
     compare(Scenario { site, fault, passengers: candidate }).disagreement is not none
   })
 
   Scenario { site, fault, passengers }
+}
+
+// Both simulators ran this scenario, and gave these logs and this disagreement.
+pub spec fn was_compared(scenario: Scenario, runs: Comparison, found: Disagreement) -> Bool {
+  runs.disagreement == found
+    and any compare(tried) returned seen { tried == scenario and seen == runs }
+}
+
+// Both simulators ran this scenario without each of its passengers in turn, and agreed every time.
+pub spec fn needs_everybody(scenario: Scenario) -> Bool {
+  every i in 0..scenario.passengers.size {
+    was_tried(scenario, scenario.passengers.without(i), false)
+  }
+}
+
+// Both simulators ran these passengers, with the scenario's building and fault.
+spec fn was_tried(scenario: Scenario, passengers: [Passenger], disagreed: Bool) -> Bool {
+  any compare(tried) returned runs {
+    tried.site == scenario.site
+      and tried.fault == scenario.fault
+      and tried.passengers == passengers
+      and (runs.disagreement is not none) == disagreed
+  }
 }

@@ -1,4 +1,4 @@
-import ./building { Site }
+import ./building { Building, Site }
 import ./helpers { World, passengers_of }
 import ./old_simulator { Fault }
 import ./traffic
@@ -45,7 +45,7 @@ test "every fault is caught at lunchtime in the tower" {
 
 // Shrinks the scenario, and checks the result by running both real simulators again.
 fn checked_smallest_case(scenario: Scenario) -> Scenario? {
-  small = smallest_case(scenario, try compare(scenario).disagreement)
+  small = smallest_case(scenario, try compare(scenario).disagreement).scenario
   expect small.site == scenario.site and small.fault == scenario.fault
   expect compare(small).disagreement is not none
   for index in 0..small.passengers.size {
@@ -72,4 +72,19 @@ test "any disagreement shrinks to a case that needs all of its passengers" (
 ) {
   set_time_limit(120s)
   _ = checked_smallest_case(Scenario { site: :hospital, fault, passengers: world.passengers() })
+}
+
+// An old simulator that only breaks a tie wrongly if somebody else is going to call.
+type LooksAhead {}
+
+LooksAhead is OldSimulator {
+  fn run(self, building: Building, passengers: [Passenger], _fault: Fault?) -> List<Event> {
+    OldSimulator.run(building, passengers, if passengers.size > 1 { :last_tie } else { none })
+  }
+}
+
+test "a later passenger is kept if the disagreement needs them" with OldSimulator = LooksAhead {} {
+  passengers = passengers_of([(0, 0, 5), (60, 3, 1), (90, 2, 4)])
+  small = checked_smallest_case(Scenario { site: :flats, fault: none, passengers })
+  expect small?.passengers == passengers_of([(0, 0, 1), (0, 0, 1)])
 }

@@ -2,7 +2,7 @@ import cli
 import io
 import system
 import ./building { Site }
-import ./comparison { Comparison, Disagreement, OutOfStep }
+import ./comparison { Comparison, Disagreement, OutOfStep, Unrepeatable }
 import ./case_file
 import ./old_simulator { Fault }
 import ./scenario { Scenario }
@@ -127,24 +127,25 @@ fn compare_and_say(label: Str, scenario: Scenario) -> Comparison {
 
 fn shrink_and_tell(label: Str, scenario: Scenario, found: Disagreement, save: Path?) {
   small = simulating("{label}, shrinking", () => comparison.smallest_case(scenario, found))
-  runs = simulating("{label}, shrunk", () => comparison.compare(small))
-  replayed = runs.disagreement else panic("the simulators give the same run every time")
 
   // This comes before the story, so that a reader who closes the pipe doesn't lose the case.
   if save is some(path) {
-    io.save(path, case_file.format(small)) catch e { fail bad_input("can't save {e.unquoted()}") }
+    io.save(path, case_file.format(small.scenario)) catch e {
+      fail bad_input("can't save {e.unquoted()}")
+    }
   }
 
-  Console.print("Shrunk to {small.passengers.size.with_noun("passenger")}.\n")
-  Console.print(story.tell(small, runs, replayed).trim_end())
+  Console.print("Shrunk to {small.scenario.passengers.size.with_noun("passenger")}.\n")
+  Console.print(story.tell(small.scenario, small.runs, small.found).trim_end())
 }
 
 // Runs some simulations, and words whatever stops one.
-fn simulating<T>(label: Str, work: fn() -> T fails Incident | OutOfStep) -> T {
+fn simulating<T>(label: Str, work: fn() -> T fails Incident | OutOfStep | Unrepeatable) -> T {
   work() catch cause {
     message = match cause {
       Incident(incident) => summary.incident(incident)
       OutOfStep(step) => "the simulators differ at event {step.at + 1}, but not over an assignment"
+      Unrepeatable(_) => "the disagreement didn't come back when the same passengers were run again"
     }
 
     fail Failure { outcome: :broke_down, message: "{label}: {message}" }

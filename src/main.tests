@@ -1,6 +1,9 @@
 import system { FakeDisk, FakeEnv, FakeLog, FakeStdout }
+import ./building { Building }
+import ./event { Event }
 import ./motion_model { Motion, MotionModel }
 import ./old_simulator { OldSimulator }
+import ./passenger { Passenger }
 
 with Env = FakeEnv.new(),
   Fs, Disk, FileInfo, FileControl = FakeDisk.new(),
@@ -61,6 +64,28 @@ test "an old simulator that loses its passengers isn't said to agree" {
   OldSimulator.run.answer_next([])
   expect liftdiff("compare --passengers 1") == 3
   expect has_logged("the simulators differ at event 1, but not over an assignment")
+}
+
+// An old simulator whose fault wears off after some runs.
+type Fickle { faulty_runs: Int }
+
+Fickle is OldSimulator {
+  fn run(edit self, building: Building, passengers: [Passenger], fault: Fault?) -> List<Event> {
+    @faulty_runs -= 1
+    OldSimulator.run(building, passengers, if @faulty_runs >= 0 { fault } else { none })
+  }
+}
+
+test "a disagreement that doesn't repeat isn't told or saved" {
+  io.save("case", "building flats\nfault last-tie\n0 0 1\n")
+
+  // With one faulty run the shrinker never sees it, and with two the last replay doesn't.
+  with OldSimulator = Fickle { faulty_runs: each(1, 2) } {
+    expect liftdiff("shrink case --save small") == 3
+  }
+
+  expect has_logged("case, shrinking: the disagreement didn't come back")
+  expect not io.exists("small") and not Stdout.out.contains("Shrunk")
 }
 
 test "a saved case replays as the same story" {

@@ -2,19 +2,20 @@
 import ./passenger { Passenger }
 import ./simplification
 
-// `disagrees` must be true of `passengers`, and always give the same answer for the same list.
+// Returns none if `passengers` themselves don't disagree.
 pub fn shrink<E>(
   passengers: [Passenger],
   disagrees: fn([Passenger]) -> Bool fails E,
-) -> List<Passenger> {
+) -> List<Passenger>? {
   // The result was seen to disagree, and was seen to agree without each one of its passengers.
-  claim if succeeds {
-    result == passengers or replay(candidate: result) returned true
+  claim if succeeds and result is some(small) { replay(candidate: small) returned true }
+  claim if succeeds and result is some(small) {
+    every i in 0..small.size { replay(candidate: small.without(i)) returned false }
   }
 
-  claim if succeeds {
-    every i in 0..result.size { replay(candidate: without(result, i, i + 1)) returned false }
-  }
+  claim if succeeds and result is none { replay(candidate: passengers) returned false }
+
+  if not replay(passengers, disagrees) { return none }
 
   var best = copy passengers, length = passengers.size / 2
   while length > 1 {
@@ -63,7 +64,7 @@ fn remove_runs<E>(
   }
 
   claim if succeeds and not result and length == 1 {
-    every i in 0..best.size { replay(candidate: without(best, i, i + 1)) returned false }
+    every i in 0..best.size { replay(candidate: best.without(i)) returned false }
   }
 
   var end = best.size, has_changed = false
@@ -81,7 +82,8 @@ fn remove_runs<E>(
   has_changed
 }
 
-// Every try goes through here, so that the claims above can speak of what was tried.
+// Every try goes through here, so that the claims above can speak of what was tried. A claim can't
+// call a `disagrees` that runs Rust, so it's `comparison.shrunken` that claims what this returns.
 fn replay<E>(candidate: [Passenger], disagrees: fn([Passenger]) -> Bool fails E) -> Bool {
   disagrees(candidate)
 }

@@ -7,10 +7,14 @@ test "a few passengers are found among a thousand, in few tries" {
   small = shrink(calls_at(List.filled_by(1000, second => second)), passengers => {
     tries += 1
     [17, 500, 998].all(second => passengers.any(passenger => passenger.second == second))
-  })
+  }) else panic("they agreed")
 
   expect small == calls_at([17, 500, 998])
   expect tries < 100 + simplification.list_for(small).size
+}
+
+test "passengers who don't disagree aren't returned as a case" {
+  expect shrink(calls_at(each([], [1], [1, 2, 3])), _ => false) is none
 }
 
 test "a passenger is tried again once an earlier one has gone" {
