@@ -18,6 +18,8 @@ pub table Problem | message: Str {
 pub data BadLine { number: Int, problem: Problem }
 
 pub fn format(scenario: Scenario) -> Text {
+  claim parse(result) == scenario
+
   var text = "building {scenario.site.name}\n"
   if scenario.fault is some(fault) { text.add("fault {fault.spelling()}\n") }
   text.add("# second, from floor, to floor\n")
@@ -25,6 +27,9 @@ pub fn format(scenario: Scenario) -> Text {
     text.add("{second} {trip.from} {trip.to}\n")
   }
 
+  // A case that read back differently might not show its disagreement when it's replayed.
+  read_back = parse(text) catch _ { panic("a saved case can be read") }
+  if read_back != scenario { panic("a saved case reads back the same") }
   text
 }
 

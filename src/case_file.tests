@@ -5,6 +5,13 @@ test "what's saved reads back the same" (world: World, fault: Fault?) {
   expect parse(format(scenario)) == scenario
 }
 
+test "the last second and the top floor of every building read back the same" {
+  site = each(Site.all)
+  passengers = passengers_of([(0, site.top_floor, 0), (last_second, 0, site.top_floor)])
+  scenario = Scenario { site, fault: each(Fault.all), passengers }
+  expect parse(format(scenario)) == scenario
+}
+
 test "a case is written with a line for each passenger" {
   expect format(Scenario { site: :flats, fault: :last_tie, passengers: passengers_of([(3, 0, 5)]) })
     == "building flats\nfault last-tie\n# second, from floor, to floor\n3 0 5\n"

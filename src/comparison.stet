@@ -134,6 +134,9 @@ pub fn smallest_case(scenario: Scenario, found: Disagreement) -> Case {
   claim if succeeds { was_compared(result.scenario, result.runs, result.found) }
   claim if succeeds { needs_everybody(result.scenario) }
 
+  // A comparison that's stopped isn't taken for agreement.
+  claim if succeeds { compare never failed }
+
   // Later passengers should have played no part, since calls are answered in order. If the old
   // simulator does look ahead, they're needed after all.
   involved = Scenario { ..scenario, passengers: scenario.passengers[..found.passenger + 1] }
@@ -158,6 +161,8 @@ fn shrunken(scenario: Scenario) -> Scenario? {
       and was_tried(small, small.passengers, true)
       and needs_everybody(small)
   }
+
+  claim if succeeds { compare never failed }
 
   Scenario { site, fault, .. } = scenario
   passengers = try shrink.shrink(scenario.passengers, candidate => {

@@ -49,9 +49,34 @@ table Outcome | exit_code: u8 {
   broke_down  | 3
 }
 
-type Failure { outcome: Outcome, message: Text }
+type Failure { outcome: Outcome, message: Text } where outcome is :bad_input | :broke_down
+
+// Every story is of a real comparison, and of the scenario that it was made on.
+claim before story.tell(scenario, runs, found) { comparison.was_compared(scenario, runs, found) }
+
+// A saved file reads back as a case that was seen to disagree, and to need all of its passengers.
+claim before io.save(_, contents, _) {
+  any comparison.smallest_case returned small {
+    contents.utf8() is some(text)
+      and case_file.parse(text) == small.scenario
+      and comparison.was_compared(small.scenario, small.runs, small.found)
+      and comparison.needs_everybody(small.scenario)
+  }
+}
+
+claim never uses files except [files.read, io.save]
 
 fn main() -> u8 {
+  // It never exits with 0 after a disagreement, or with 1 unless it has a story to tell.
+  claim if result == 0 {
+    every comparison.compare returned runs { runs.disagreement is none }
+  }
+
+  claim if result == 1 { story.tell called }
+
+  // A comparison that's stopped, as by an unsafe step, is never hushed up.
+  claim if result <= 1 { comparison.compare never failed }
+
   command = cli.read<Command>("liftdiff") catch e { return cli.report(e) }
   outcome = run(command) catch e {
     return io.report(e.outcome.exit_code, "liftdiff: {system.unquoted_line(e.message)}")
@@ -61,6 +86,10 @@ fn main() -> u8 {
 }
 
 fn run(command: Command) -> Outcome {
+  claim if succeeds {
+    comparison.compare returned _ and comparison.compare never failed
+  }
+
   match command {
     :compare(options) => compare_traffic(options)
     :replay(file) => replay(file.path())
@@ -126,6 +155,14 @@ fn compare_and_say(label: Str, scenario: Scenario) -> Comparison {
 }
 
 fn shrink_and_tell(label: Str, scenario: Scenario, found: Disagreement, save: Path?) {
+  // The story is of the shrunken case, and that's the one that's saved.
+  claim before story.tell(told, _, _) { comparison.needs_everybody(told) }
+  claim if succeeds and save is not none {
+    any story.tell(told, _, _) returned _ {
+      case_file.format(scenario: told) called and io.save returned _
+    }
+  }
+
   small = simulating("{label}, shrinking", () => comparison.smallest_case(scenario, found))
 
   // This comes before the story, so that a reader who closes the pipe doesn't lose the case.
