@@ -1,7 +1,7 @@
 // Runs both dispatchers on a scenario, and finds the first call that they answer differently.
 import ./dispatch { Answer, Status }
 import ./event { Event }
-import ./old_simulator { OldSimulator }
+import ./old_simulator
 import ./passenger { Passenger }
 import ./scenario { Scenario }
 import ./shrink
@@ -34,7 +34,7 @@ pub fn compare(scenario: Scenario) -> Comparison {
   }
 
   claim if succeeds {
-    any OldSimulator.run(building, passengers, fault) returned log {
+    any old_simulator.run(building, passengers, fault) returned log {
       building == scenario.site.building()
         and passengers == scenario.passengers
         and fault == scenario.fault
@@ -51,7 +51,7 @@ pub fn compare(scenario: Scenario) -> Comparison {
 
   // The new run goes first since it checks the motion model, which the old one trusts to arrive.
   new_log = simulator.run(building, scenario.passengers)
-  old_log = OldSimulator.run(building, scenario.passengers, scenario.fault)
+  old_log = old_simulator.run(building, scenario.passengers, scenario.fault)
   disagreement = first_disagreement(old_log, new_log)
   Comparison { old_log, new_log, disagreement }
 }

@@ -1,6 +1,7 @@
+import glue
 import ./building { Building, Site }
 import ./helpers { World, passengers_of }
-import ./old_simulator { Fault }
+import ./old_simulator { Fault, OldSimulator }
 import ./traffic
 
 fn decided(passenger: Size, cost: Int, car: Size?, floor: u8 = 0) -> Event {
@@ -78,9 +79,17 @@ test "any disagreement shrinks to a case that needs all of its passengers" (
 type LooksAhead {}
 
 LooksAhead is OldSimulator {
-  fn run(self, building: Building, passengers: [Passenger], _fault: Fault?) -> List<Event> {
-    OldSimulator.run(building, passengers, if passengers.size > 1 { :last_tie } else { none })
+  fn run(
+    self,
+    building: Building,
+    passengers: [Passenger],
+    _fault: Fault?,
+  ) -> OldSimulator.RunStep {
+    real_fault: Fault? = if passengers.size > 1 { :last_tie } else { none }
+    :ok(OldSimulator.run(building, passengers, real_fault, _ => {}))
   }
+
+  fn run_watch(self, take _call: glue.Paused) -> OldSimulator.RunStep { panic("it shows no steps") }
 }
 
 test "a later passenger is kept if the disagreement needs them" with OldSimulator = LooksAhead {} {

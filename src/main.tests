@@ -1,8 +1,8 @@
+import glue
 import system { FakeDisk, FakeEnv, FakeLog, FakeStdout }
 import ./building { Building }
-import ./event { Event }
 import ./motion_model { Motion, MotionModel }
-import ./old_simulator { OldSimulator }
+import ./old_simulator { OldSimulator, Step }
 import ./passenger { Passenger }
 
 with Env = FakeEnv.new(),
@@ -60,8 +60,15 @@ test "a motion model that breaks a limit stops the comparison" {
   expect has_logged("office, morning, seed 1: at 0:08.0, car A broke the speed limit")
 }
 
+test "an old simulator's car that breaks a limit stops the comparison" {
+  step = Step { tick: 95, car: 2, height: -1, speed: -1 }
+  OldSimulator.run.answer_next(:watch(glue.Paused.made_up(), [step]))
+  expect liftdiff("compare --passengers 1") == 3 and Stdout.out == ""
+  expect has_logged("seed 1: in the old simulator, at 0:09.5, car C left its shaft")
+}
+
 test "an old simulator that loses its passengers isn't said to agree" {
-  OldSimulator.run.answer_next([])
+  OldSimulator.run.answer_next(:ok([]))
   expect liftdiff("compare --passengers 1") == 3
   expect has_logged("the simulators differ at event 1, but not over an assignment")
 }
@@ -70,10 +77,18 @@ test "an old simulator that loses its passengers isn't said to agree" {
 type Fickle { faulty_runs: Int }
 
 Fickle is OldSimulator {
-  fn run(edit self, building: Building, passengers: [Passenger], fault: Fault?) -> List<Event> {
+  fn run(
+    edit self,
+    building: Building,
+    passengers: [Passenger],
+    fault: Fault?,
+  ) -> OldSimulator.RunStep {
     @faulty_runs -= 1
-    OldSimulator.run(building, passengers, if @faulty_runs >= 0 { fault } else { none })
+    real_fault: Fault? = if @faulty_runs >= 0 { fault } else { none }
+    :ok(OldSimulator.run(building, passengers, real_fault, _ => {}))
   }
+
+  fn run_watch(self, take _call: glue.Paused) -> OldSimulator.RunStep { panic("it shows no steps") }
 }
 
 test "a disagreement that doesn't repeat isn't told or saved" {

@@ -11,21 +11,31 @@ pub table Hazard | message: Str {
 
 // Returns where a car is after one more tick on its way to a floor.
 pub fn advance(building: Building, before: Motion, floor: Floor) -> Motion {
-  // An unsafe step is never returned. The limit holds for the distance that the car really moved,
-  // and not only for the speed that the model reports.
-  claim if succeeds {
-    0 <= result.height <= building.top_floor * building.floor_height
-      and -building.max_speed <= result.height - before.height <= building.max_speed
-      and result.speed == result.height - before.height
-      and -building.acceleration <= result.speed - before.speed <= building.acceleration
-  }
+  // An unsafe step is never returned.
+  claim if succeeds { is_safe_step(building, before, result) }
 
   after = MotionModel.step(building, before, building.height_of(floor))
+  check_step(building, before, after)
+  after
+}
+
+// Both simulators' cars are judged by this.
+pub fn check_step(building: Building, before: Motion, after: Motion) {
+  claim succeeds == is_safe_step(building, before, after)
+
   if not (0 <= after.height <= building.height_of(building.top_floor)) { fail Hazard.left_shaft }
   if not (-building.max_speed <= after.speed <= building.max_speed) { fail Hazard.too_fast }
   if after.height - after.speed != before.height { fail Hazard.jumped }
   if (after.speed - before.speed).abs() > building.acceleration { fail Hazard.too_sudden }
-  after
+}
+
+// The limit holds for the distance that the car really moved, and not only for the speed that the
+// model reports.
+spec fn is_safe_step(building: Building, before: Motion, after: Motion) -> Bool {
+  0 <= after.height <= building.top_floor * building.floor_height
+    and -building.max_speed <= after.height - before.height <= building.max_speed
+    and after.speed == after.height - before.height
+    and -building.acceleration <= after.speed - before.speed <= building.acceleration
 }
 
 pub fn is_standing_at(building: Building, motion: Motion, floor: Floor) -> Bool {

@@ -1,14 +1,21 @@
-//! The Rust side of old_simulator.stet. It only converts between the two programs' types.
+//! The Rust side of old_simulator.stet. It converts between the two programs' types, and
+//! gathers the cars' steps into batches.
 
 mod stet;
 use legacy::dispatch::{self, Call, Dispatcher};
 use legacy::motion::Drive;
 use legacy::simulator;
-use stet::{Answer, Building, Direction, Event, Fault, Passenger, Status, What};
+use stet::{Answer, Building, Direction, Event, Fault, Passenger, Status, Step, Stopped, What};
 
 const TICKS_PER_SECOND: i64 = 10;
+const STEPS_PER_BATCH: usize = 1024;
 
-pub fn run(building: &Building, passengers: &[Passenger], fault: Option<Fault>) -> Vec<Event> {
+pub fn run(
+    building: &Building,
+    passengers: &[Passenger],
+    fault: Option<Fault>,
+    watch: impl Fn(&[Step]) -> Result<(), Stopped>,
+) -> Vec<Event> {
     let old_building = simulator::Building {
         floor_height: building.floor_height,
         cars: building.cars as usize,
@@ -18,7 +25,20 @@ pub fn run(building: &Building, passengers: &[Passenger], fault: Option<Fault>) 
     let fault = fault.map(|fault| old_fault(fault, building));
     let dispatcher = Dispatcher { capacity: building.capacity, fault };
     let passengers: Vec<_> = passengers.iter().map(old_passenger).collect();
-    simulator::run(&old_building, &dispatcher, &passengers).into_iter().map(new_event).collect()
+
+    let mut steps = Vec::with_capacity(STEPS_PER_BATCH);
+    let outcome = simulator::run(&old_building, &dispatcher, &passengers, |tick, car, motion| {
+        steps.push(Step { tick: tick as usize, car, height: motion.height, speed: motion.speed });
+        if steps.len() == STEPS_PER_BATCH {
+            watch(&steps)?;
+            steps.clear();
+        }
+        Ok(())
+    });
+
+    // Once `watch` has stopped the run, the call fails, and what's returned here is dropped.
+    let log = outcome.and_then(|log| watch(&steps).map(|()| log)).unwrap_or_default();
+    log.into_iter().map(new_event).collect()
 }
 
 fn old_fault(fault: Fault, building: &Building) -> dispatch::Fault {

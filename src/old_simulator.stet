@@ -1,6 +1,9 @@
 // The team's older simulator, in Rust, with its own dispatcher.
+import glue
 import ./building { Building }
 import ./event { Event }
+import ./motion { Hazard }
+import ./motion_model { Motion }
 import ./passenger { Passenger, is_runnable }
 
 // The bugs that can be switched on in the old dispatcher.
@@ -16,9 +19,65 @@ pub table Fault | summary: Str {
 // The name as it's written on the command line and in a case file.
 pub fn Fault.spelling(self) -> Text { @name.replace("_", "-") }
 
+// Where one of the old simulator's cars is after a tick.
+pub data Step { tick: Size, car: Size, height: Int, speed: Int }
+
+// Call it through `run`, which checks its cars.
 pub port OldSimulator {
   // Returns the log of the whole run. It ends early if a fault leaves a call held for good.
-  run(building: Building, passengers: [Passenger], fault: Fault?) readonly -> List<Event>
+  // `watch` is shown each car after each tick, in order. A call for each step would be too slow, so
+  // they come in batches.
+  run(
+    building: Building,
+    passengers: [Passenger],
+    fault: Fault?,
+    watch: fn([Step]) fails glue.Stopped,
+  ) readonly -> List<Event>
     require is_runnable(building, passengers)
-    guarded claim result.all(event => event.fits(building.cars, passengers.size))
+}
+
+pub data UnsafeStep { tick: Size, car: Size, hazard: Hazard }
+
+// Returns the old simulator's log, or stops it if one of its cars takes an unsafe step.
+pub fn run(building: Building, passengers: [Passenger], fault: Fault?) -> List<Event> {
+  require is_runnable(building, passengers)
+  claim before OldSimulator.run(given_building, given_passengers, given_fault) {
+    given_building == building and given_passengers == passengers and given_fault == fault
+  }
+
+  claim OldSimulator.run called
+  claim if succeeds { check_steps never failed }
+  claim if succeeds {
+    result.all(event => event.fits(building.cars, passengers.size))
+  }
+
+  var cars = List.filled(building.cars, Motion {})
+  log = OldSimulator.run(building, passengers, fault, steps => {
+    check_steps(building, edit cars, steps)
+  })
+
+  if not log.all(event => event.fits(building.cars, passengers.size)) {
+    panic("the old simulator only logs passengers and cars that exist")
+  }
+
+  log
+}
+
+// `cars` has each car's last step, so that the next one can be judged against it.
+fn check_steps(building: Building, edit cars: [Motion], steps: [Step]) {
+  claim if succeeds {
+    every step in steps {
+      0 <= step.height <= building.top_floor * building.floor_height
+        and -building.max_speed <= step.speed <= building.max_speed
+    }
+  }
+
+  for Step { tick, car, height, speed } in steps {
+    after = Motion { height, speed }
+    motion.check_step(building, cars[car], after) catch hazard {
+      fail UnsafeStep { tick, car, hazard }
+    }
+
+    cars[car] = after
+  }
 }

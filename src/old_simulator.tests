@@ -1,13 +1,14 @@
 // The old simulator shares no code with the new one but the motion model. These tests compare whole
 // logs, so they cover each car's cost and each door, as well as the assignments.
-import ./building { Site }
-import ./helpers { World, expect_everybody_served }
+import ./building { Floor, Site }
+import ./helpers { World, expect_everybody_served, passengers_of }
+import ./motion_model { MotionModel }
 import ./simulator
 import ./traffic { Pattern }
 
 test "old and new agree in any small building" (world: World) {
   (building, passengers) = (world.building(), world.passengers())
-  expect OldSimulator.run(building, passengers, none) == simulator.run(building, passengers)
+  expect run(building, passengers, none) == simulator.run(building, passengers)
 }
 
 test "old and new agree on every pattern in every building, and everybody arrives" {
@@ -15,7 +16,7 @@ test "old and new agree on every pattern in every building, and everybody arrive
   building = site.building()
   passengers = traffic.generate(site, each(Pattern.all), 60, 1)
   log = simulator.run(building, passengers)
-  expect OldSimulator.run(building, passengers, none) == log
+  expect run(building, passengers, none) == log
   expect_everybody_served(building, passengers, log)
 }
 
@@ -23,7 +24,7 @@ test "old and new agree in a crowd that has both kinds of tie, and fills every c
   building = Site.office.building()
   passengers = traffic.generate(:office, :crowds, 200, 1)
   log = simulator.run(building, passengers)
-  expect OldSimulator.run(building, passengers, none) == log
+  expect run(building, passengers, none) == log
 
   var held = 0, ties_on_cost = 0, ties_on_cost_and_load = 0
   for event in log {
@@ -45,6 +46,44 @@ test "old and new agree in a crowd that has both kinds of tie, and fills every c
 test "each fault changes the old simulator's run" {
   building = Site.tower.building()
   passengers = traffic.generate(:tower, :lunch, 300, 1)
-  expect OldSimulator.run(building, passengers, each(Fault.all))
-    != OldSimulator.run(building, passengers, none)
+  expect run(building, passengers, each(Fault.all)) != run(building, passengers, none)
+}
+
+test "the old simulator shows every step that its cars take" (world: World) {
+  (building, passengers) = (world.building(), world.passengers())
+  var shown = List<Step>()
+  log = OldSimulator.run(building, passengers, none, steps => shown.extend(steps))
+  expect shown.last()?.tick == log.last()?.tick
+  expect every at, step in shown { step.car == at % building.cars }
+
+  // The new simulator's cars take the same steps, and it asks the motion model for each one.
+  _ = simulator.run(building, passengers)
+  taken = MotionModel.step.calls.filter_map(call => call.result).filter(after => after.speed != 0)
+  expect shown.filter(step => step.speed != 0).map(step => (step.height, step.speed))
+    == taken.map(after => (after.height, after.speed))
+}
+
+test "the real old simulator is stopped at its first step over a limit, in any batch" {
+  building = Site.office.building()
+  slower = Building { ..building, max_speed: 249 }
+
+  // Hops of one floor stay below that speed. The long trip reaches it 25 ticks after the doors
+  // shut.
+  hops = each(0, 40)
+  trips: List<(Size, Floor, Floor)> = List.filled_by(hops, hop => (20 * hop, hop % 2, 1 - hop % 2))
+  passengers = passengers_of(trips + [(1000, 0, 11)])
+  var cars = List.filled(building.cars, Motion {})
+  expect OldSimulator.run(building, passengers, none, steps => {
+    check_steps(slower, edit cars, steps)
+  }) fails UnsafeStep { tick: 10_054, car: 0, hazard: :too_fast }
+}
+
+test "a step is judged against the same car's last one, even from an earlier batch" {
+  building = Site.office.building()
+  var cars = List.filled(building.cars, Motion {})
+  check_steps(building, edit cars, [Step { tick: 0, car: 0, height: 10, speed: 10 }])
+  expect check_steps(building, edit cars, [
+    Step { tick: 1, car: 0, height: 30, speed: 20 },
+    Step { tick: 1, car: 1, height: 20, speed: 20 },
+  ]) fails UnsafeStep { tick: 1, car: 1, hazard: :too_sudden }
 }

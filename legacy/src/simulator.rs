@@ -119,14 +119,21 @@ impl Car {
 
 /// The passengers must be in order of time. Calls are answered in that order, so one that's held
 /// holds up the rest, and is tried again when somebody gets off a car.
-pub fn run(building: &Building, dispatcher: &Dispatcher, passengers: &[Passenger]) -> Vec<Event> {
+///
+/// After each tick, `watch` is given the tick and each car's index and motion, and may stop the run.
+pub fn run<E>(
+    building: &Building,
+    dispatcher: &Dispatcher,
+    passengers: &[Passenger],
+    mut watch: impl FnMut(i64, usize, Motion) -> Result<(), E>,
+) -> Result<Vec<Event>, E> {
     let mut cars = vec![Car { heading: UP, ..Car::default() }; building.cars];
     let mut log = Vec::new();
     let (mut tick, mut next, mut held) = (0, 0, false);
     loop {
         if cars.iter().all(|car| car.jobs.is_empty()) {
             if held || next == passengers.len() {
-                return log;
+                return Ok(log);
             }
             tick = tick.max(passengers[next].tick);
         }
@@ -149,6 +156,7 @@ pub fn run(building: &Building, dispatcher: &Dispatcher, passengers: &[Passenger
             if car.run(building, index, tick, &mut log) {
                 held = false;
             }
+            watch(tick, index, car.motion)?;
         }
         tick += 1;
     }
@@ -175,10 +183,16 @@ mod tests {
             };
             format!("{} {verb} {}", event.tick, event.passenger)
         };
-        run(&building, &Dispatcher { capacity, fault: None }, &passengers)
-            .iter()
-            .map(line)
-            .collect()
+        run(
+            &building,
+            &Dispatcher { capacity, fault: None },
+            &passengers,
+            |_, _, _| Ok::<_, ()>(()),
+        )
+        .unwrap()
+        .iter()
+        .map(line)
+        .collect()
     }
 
     #[test]
