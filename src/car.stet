@@ -14,6 +14,13 @@ pub fn Booking.next_floor(self) -> Floor {
   if @is_aboard { @trip.to } else { @trip.from }
 }
 
+// Each booking is for a later passenger than those before it, so nobody has two.
+pub spec fn is_in_order(bookings: [Booking]) -> Bool {
+  every j in 0..bookings.size {
+    every i in 0..j { bookings[i].passenger < bookings[j].passenger }
+  }
+}
+
 // The floor that a car stands at or is flying to, and which way it's sweeping.
 pub data Position { floor: Floor, heading: Direction }
 
@@ -126,6 +133,11 @@ pub fn Car.let_off(edit self) -> List<Booking> {
     }
   }
 
+  // No booking is made up or repeated.
+  claim every booking in result { (old @bookings).has(booking) and not @bookings.has(booking) }
+  claim every booking in @bookings { (old @bookings).has(booking) }
+  claim if is_in_order(old @bookings) { is_in_order(@bookings) and is_in_order(result) }
+
   position = @position
   leaving = @bookings.filter(booking => booking.is_aboard and position.is_due(booking))
   @bookings.retain(booking => not (booking.is_aboard and position.is_due(booking)))
@@ -140,6 +152,17 @@ pub fn Car.let_on(edit self) -> List<Booking> {
     @bookings[i]
       == Booking { ..booking, is_aboard: booking.is_aboard or steps_left(self, booking) == 0 }
   }
+
+  // It returns just those who got on, once each.
+  claim every booking in result {
+    (old @bookings).has(booking) and not booking.is_aboard and booking.trip.from == @position.floor
+  }
+
+  claim every i, booking in old @bookings {
+    result.has(booking) == (@bookings[i].is_aboard and not booking.is_aboard)
+  }
+
+  claim if is_in_order(old @bookings) { is_in_order(@bookings) and is_in_order(result) }
 
   position = @position
   boarding = @bookings.filter(booking => not booking.is_aboard and position.is_due(booking))

@@ -1,8 +1,11 @@
 // Runs passengers through a building with the new dispatcher and the old motion model.
+part proofs/simulator
+
 import ./building { Building }
-import ./car { Booking, Car }
+import ./car { Booking, Car, is_in_order }
 import ./dispatch
-import ./event { Event }
+import ./event { Event, What }
+import ./journey { Journey, continued, journey }
 import ./motion { Hazard }
 import ./motion_model { Motion }
 import ./passenger { Passenger, is_runnable }
@@ -27,48 +30,85 @@ type Simulation {
 pub fn run(building: Building, passengers: [Passenger]) -> List<Event> {
   require is_runnable(building, passengers)
 
+  // Everybody is sent one car, gets on it and gets off it.
+  claim if succeeds {
+    every passenger in 0..passengers.size { journey(result, passenger).stage is :delivered }
+  }
+
   elevators = List.filled_by(building.cars, index => Elevator { index, car: Car.new(building) })
   var simulation = Simulation { building, elevators }
   loop {
+    invariant simulation.building == building and is_consistent(simulation, passengers)
+
     if simulation.elevators.all(elevator => elevator.car.bookings.is_empty()) {
+      proof all_are_delivered(simulation, passengers)
       caller = passengers.get(simulation.next_caller) else return simulation.log
       simulation.tick = max(simulation.tick, caller.call_tick())
     }
 
     simulation.answer_calls(passengers)
-    simulation.run_elevators()
+    simulation.run_elevators(proof_only(passengers))
     simulation.tick += 1
   }
 }
 
 // Calls are answered strictly in order, so a later caller can't take the seat of one who is held.
 fn Simulation.answer_calls(edit self, passengers: [Passenger]) {
+  proved require is_consistent(self, passengers)
+  claim is_consistent(self, passengers) and @building == old @building
+
   while not @is_holding {
-    passenger = @next_caller
-    caller = passengers.get(passenger) else return
+    invariant is_consistent(self, passengers) and @building == old @building
+
+    caller = passengers.get(@next_caller) else return
     if caller.call_tick() > @tick { return }
-
-    cars = @elevators.map(elevator => elevator.car.status())
-    answer = dispatch.assign(cars, @building.capacity, caller.trip)
-    if answer.car is some(index) {
-      @elevators[index].car.book(Booking { passenger, trip: caller.trip, booked_at: @tick })
-      @next_caller += 1
-    } else {
-      @is_holding = true
-    }
-
-    @log.push(Event { tick: @tick, passenger, what: :decided(cars, answer) })
+    @answer_next_call(passengers)
   }
 }
 
-fn Simulation.run_elevators(edit self) {
-  for edit elevator in @elevators {
-    load = elevator.car.bookings.size
-    elevator.steer(@tick, edit @log)
-    elevator.fly(@tick)
-    elevator.check_nobody_is_overdue(@tick)
-    if elevator.car.bookings.size < load { @is_holding = false }
+fn Simulation.answer_next_call(edit self, passengers: [Passenger]) {
+  proved require is_consistent(self, passengers) and @next_caller < passengers.size
+  claim is_consistent(self, passengers) and @building == old @building
+
+  passenger = @next_caller
+  trip = passengers[passenger].trip
+  cars = @elevators.map(elevator => elevator.car.status())
+  answer = dispatch.assign(cars, @building.capacity, trip)
+  if answer.car is some(index) {
+    @elevators[index].car.book(Booking { passenger, trip, booked_at: @tick })
+    @next_caller += 1
+  } else {
+    @is_holding = true
   }
+
+  record(edit @log, Event { tick: @tick, passenger, what: :decided(cars, answer) })
+}
+
+fn Simulation.run_elevators(edit self, passengers: ProofOnly<List<Passenger>>) {
+  proved require is_consistent(self, passengers)
+  claim if succeeds {
+    is_consistent(self, passengers) and @building == old @building
+  }
+
+  for index in 0..@elevators.size {
+    invariant is_consistent(self, passengers) and @building == old @building
+
+    @run_elevator(index, passengers)
+  }
+}
+
+fn Simulation.run_elevator(edit self, index: Size, passengers: ProofOnly<List<Passenger>>) {
+  proved require is_consistent(self, passengers) and index < @elevators.size
+  claim if succeeds {
+    is_consistent(self, passengers) and @building == old @building
+  }
+
+  edit elevator = @elevators[index]
+  load = elevator.car.bookings.size
+  elevator.steer(@tick, edit @log)
+  elevator.fly(@tick)
+  elevator.check_nobody_is_overdue(@tick)
+  if elevator.car.bookings.size < load { @is_holding = false }
 }
 
 fn Elevator.is_standing(self) -> Bool {
@@ -77,6 +117,9 @@ fn Elevator.is_standing(self) -> Bool {
 
 // Takes the car's next action, if the doors and the car's motion allow it yet.
 fn Elevator.steer(edit self, tick: Size, edit log: List<Event>) {
+  proved require matches_log(@car.bookings, @index, log)
+  claim is_step(old self, self, old log, log)
+
   match @car.next_action() {
     :rest => {}
     :turn => if @is_standing() { @car.proceed() }
@@ -86,17 +129,62 @@ fn Elevator.steer(edit self, tick: Size, edit log: List<Event>) {
       if is_ready { @car.proceed() }
     }
     :exchange => if @is_standing() {
-      for booking in @car.let_off() {
-        log.push(Event { tick, passenger: booking.passenger, what: :arrived(@index) })
-      }
-
-      for booking in @car.let_on() {
-        log.push(Event { tick, passenger: booking.passenger, what: :boarded(@index) })
-      }
-
+      @let_off(tick, edit log)
+      @let_on(tick, edit log)
       @doors_shut_at = tick + @car.building.door_ticks
     }
   }
+}
+
+fn Elevator.let_off(edit self, tick: Size, edit log: List<Event>) {
+  proved require matches_log(@car.bookings, @index, log)
+  claim is_step(old self, self, old log, log)
+
+  record_each(edit log, @car.let_off(), tick, :arrived(@index))
+}
+
+fn Elevator.let_on(edit self, tick: Size, edit log: List<Event>) {
+  proved require matches_log(@car.bookings, @index, log)
+  claim is_step(old self, self, old log, log)
+
+  record_each(edit log, @car.let_on(), tick, :boarded(@index))
+}
+
+fn record_each(edit log: List<Event>, bookings: [Booking], tick: Size, what: What) {
+  proved require is_in_order(bookings)
+  claim every passenger: Size {
+    was = journey(old log, passenger)
+    journey(log, passenger)
+      == if is_among(passenger, bookings) {
+        continued(was, Event { tick, passenger, what })
+      } else {
+        was
+      }
+  }
+
+  for at, booking in bookings {
+    invariant every passenger: Size {
+      was = journey(old log, passenger)
+      journey(log, passenger)
+        == if is_among(passenger, bookings[..at]) {
+          continued(was, Event { tick, passenger, what })
+        } else {
+          was
+        }
+    }
+
+    record(edit log, Event { tick, passenger: booking.passenger, what })
+  }
+}
+
+fn record(edit log: List<Event>, take event: Event) {
+  claim every passenger: Size {
+    was = journey(old log, passenger)
+    journey(log, passenger)
+      == if passenger == event.passenger { continued(was, event) } else { was }
+  }
+
+  log.push(event)
 }
 
 fn Elevator.fly(edit self, tick: Size) {
