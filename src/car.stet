@@ -14,10 +14,13 @@ pub fn Booking.next_floor(self) -> Floor {
   if @is_aboard { @trip.to } else { @trip.from }
 }
 
-// Each booking is for a later passenger than those before it, so nobody has two.
+// The oldest booking comes first, and nobody has two.
 pub spec fn is_in_order(bookings: [Booking]) -> Bool {
   every j in 0..bookings.size {
-    every i in 0..j { bookings[i].passenger < bookings[j].passenger }
+    every i in 0..j {
+      bookings[i].passenger < bookings[j].passenger
+        and bookings[i].booked_at <= bookings[j].booked_at
+    }
   }
 }
 

@@ -3,11 +3,12 @@ import ./event { Event }
 
 pub type Stage = calling | sent_for | aboard | delivered | mishandled
 
-pub spec data Journey { stage: Stage, car: Int }
+// The car and the ticks are 0 until there's an event to set them.
+pub spec data Journey { stage: Stage, car: Int = 0, sent_at: Int = 0, arrived_at: Int = 0 }
 
 // How far a passenger has got by the end of the log.
 pub spec fn journey(log: [Event], passenger: Int) -> Journey {
-  last = log.last() else return Journey { stage: :calling, car: 0 }
+  last = log.last() else return Journey { stage: :calling }
   so_far = journey(log[..log.size - 1], passenger)
   if last.passenger == passenger { continued(so_far, last) } else { so_far }
 }
@@ -17,11 +18,15 @@ pub spec fn journey(log: [Event], passenger: Int) -> Journey {
 pub spec fn continued(so_far: Journey, event: Event) -> Journey {
   match (so_far.stage, event.what) {
     (:calling, :decided(_, answer)) => match answer.car {
-      some(car) => Journey { stage: :sent_for, car }
+      some(car) => Journey { stage: :sent_for, car, sent_at: event.tick }
       none => so_far
     }
     (:sent_for, :boarded(car)) if car == so_far.car => Journey { ..so_far, stage: :aboard }
-    (:aboard, :arrived(car)) if car == so_far.car => Journey { ..so_far, stage: :delivered }
+    (:aboard, :arrived(car)) if car == so_far.car => Journey {
+      ..so_far,
+      stage: :delivered,
+      arrived_at: event.tick,
+    }
     else => Journey { ..so_far, stage: :mishandled }
   }
 }

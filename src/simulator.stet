@@ -35,30 +35,103 @@ pub fn run(building: Building, passengers: [Passenger]) -> List<Event> {
     every passenger in 0..passengers.size { journey(result, passenger).stage is :delivered }
   }
 
+  // Nobody is left waiting forever, even if their call is held. A run has only so many ticks, and
+  // unless it's stopped, everybody is sent a car in time and then arrives in time.
+  claim Simulation.run_tick.calls.size <= (passengers.size + 1) * (longest_journey(building) + 2)
+  claim if succeeds {
+    every passenger in 0..passengers.size {
+      Journey { sent_at, arrived_at, .. } = journey(result, passenger)
+      was_sent_in_time(building, passengers, result, passenger)
+        and sent_at <= arrived_at <= sent_at + longest_journey(building) + 1
+    }
+  }
+
   elevators = List.filled_by(building.cars, index => Elevator { index, car: Car.new(building) })
   var simulation = Simulation { building, elevators }
   loop {
-    invariant simulation.building == building and is_consistent(simulation, passengers)
+    invariant simulation.building == building and is_sound(simulation, passengers)
+    invariant Simulation.run_tick.calls.size + work_left(simulation, passengers)
+      <= (passengers.size + 1) * (longest_journey(building) + 2)
 
-    if simulation.elevators.all(elevator => elevator.car.bookings.is_empty()) {
-      proof all_are_delivered(simulation, passengers)
-      caller = passengers.get(simulation.next_caller) else return simulation.log
-      simulation.tick = max(simulation.tick, caller.call_tick())
-    }
-
-    simulation.answer_calls(passengers)
-    simulation.run_elevators(proof_only(passengers))
-    simulation.tick += 1
+    if not simulation.skip_idle_time(passengers) { return simulation.log }
+    simulation.run_tick(passengers)
   }
+}
+
+// It's a passenger's turn once they've called, and the one before them has been sent a car. If the
+// cars are all full then, they're held for no longer than it takes one journey to end.
+spec fn was_sent_in_time(
+  building: Building,
+  passengers: [Passenger],
+  log: [Event],
+  passenger: Int,
+) -> Bool {
+  turn = turn_at(passengers, log, passenger)
+  turn <= journey(log, passenger).sent_at <= turn + longest_journey(building) + 2
+}
+
+spec fn turn_at(passengers: [Passenger], log: [Event], passenger: Int) -> Int {
+  max(10 * (passengers.get(passenger)?.second else 0), last_sent_at(log, passenger))
+}
+
+// When the passenger before this one was sent a car.
+spec fn last_sent_at(log: [Event], passenger: Int) -> Int {
+  if passenger <= 0 { 0 } else { journey(log, passenger - 1).sent_at }
+}
+
+// If the cars are all empty, goes on to the next call. Returns false if there isn't one.
+fn Simulation.skip_idle_time(edit self, passengers: [Passenger]) -> Bool {
+  proved require is_sound(self, passengers)
+  claim is_sound(self, passengers)
+    and self == Simulation { ..old self, tick: @tick }
+    and @tick >= old @tick
+  claim if result {
+    has_work(self, passengers)
+  } else {
+    every passenger in 0..passengers.size { journey(@log, passenger).stage is :delivered }
+  }
+
+  proof busy_cars_have_time_left(self, passengers)
+  if @elevators.any(elevator => not elevator.car.bookings.is_empty()) { return true }
+
+  proof all_are_delivered(self, passengers)
+  prove not @is_holding by { prove @elevators[0].car.bookings.is_empty() }
+  caller = passengers.get(@next_caller) else return false
+  @tick = max(@tick, caller.call_tick())
+  true
+}
+
+fn Simulation.run_tick(edit self, passengers: [Passenger]) {
+  proved require is_sound(self, passengers) and has_work(self, passengers)
+  claim if succeeds { is_sound(self, passengers) and @building == old @building }
+  claim if succeeds {
+    work_left(self, passengers) < work_left(old self, passengers)
+  }
+
+  @answer_calls(passengers)
+  proof busy_cars_have_time_left(self, passengers)
+  prove if @is_holding {
+    not @elevators[0].car.bookings.is_empty() and ticks_left(self) > 0
+  }
+
+  @run_elevators(proof_only(passengers))
+  proof none_is_overdue(self, passengers)
+  @tick += 1
 }
 
 // Calls are answered strictly in order, so a later caller can't take the seat of one who is held.
 fn Simulation.answer_calls(edit self, passengers: [Passenger]) {
-  proved require is_consistent(self, passengers)
-  claim is_consistent(self, passengers) and @building == old @building
+  proved require is_sound(self, passengers)
+  claim is_sound(self, passengers) and only_answers(old self, self)
+
+  // Every call that's due is answered, unless one is held.
+  claim @is_holding
+    or @next_caller == passengers.size
+    or passengers[@next_caller].call_tick() > @tick
 
   while not @is_holding {
-    invariant is_consistent(self, passengers) and @building == old @building
+    invariant is_sound(self, passengers) and only_answers(old self, self)
+    decreases (passengers.size - @next_caller, if @is_holding { 0 } else { 1 })
 
     caller = passengers.get(@next_caller) else return
     if caller.call_tick() > @tick { return }
@@ -67,8 +140,10 @@ fn Simulation.answer_calls(edit self, passengers: [Passenger]) {
 }
 
 fn Simulation.answer_next_call(edit self, passengers: [Passenger]) {
-  proved require is_consistent(self, passengers) and @next_caller < passengers.size
-  claim is_consistent(self, passengers) and @building == old @building
+  proved require is_sound(self, passengers) and not @is_holding
+  proved require @next_caller < passengers.size and passengers[@next_caller].call_tick() <= @tick
+  claim is_sound(self, passengers) and only_answers(old self, self)
+  claim @next_caller == old @next_caller + if @is_holding { 0 } else { 1 }
 
   passenger = @next_caller
   trip = passengers[passenger].trip
@@ -85,22 +160,26 @@ fn Simulation.answer_next_call(edit self, passengers: [Passenger]) {
 }
 
 fn Simulation.run_elevators(edit self, passengers: ProofOnly<List<Passenger>>) {
-  proved require is_consistent(self, passengers)
+  proved require is_sound(self, passengers)
+  claim if succeeds { is_sound(self, passengers) and sends_no_car(old self, self) }
   claim if succeeds {
-    is_consistent(self, passengers) and @building == old @building
+    every elevator in @elevators { is_nobody_overdue(elevator, @tick) }
   }
 
   for index in 0..@elevators.size {
-    invariant is_consistent(self, passengers) and @building == old @building
+    invariant is_sound(self, passengers) and sends_no_car(old self, self)
+    invariant every done in 0..index { is_nobody_overdue(@elevators[done], @tick) }
 
     @run_elevator(index, passengers)
   }
 }
 
 fn Simulation.run_elevator(edit self, index: Size, passengers: ProofOnly<List<Passenger>>) {
-  proved require is_consistent(self, passengers) and index < @elevators.size
+  proved require is_sound(self, passengers) and index < @elevators.size
+  claim if succeeds { is_sound(self, passengers) and sends_no_car(old self, self) }
+  claim if succeeds { is_nobody_overdue(@elevators[index], @tick) }
   claim if succeeds {
-    is_consistent(self, passengers) and @building == old @building
+    every other in 0..index { @elevators[other] == (old @elevators)[other] }
   }
 
   edit elevator = @elevators[index]
@@ -118,7 +197,7 @@ fn Elevator.is_standing(self) -> Bool {
 // Takes the car's next action, if the doors and the car's motion allow it yet.
 fn Elevator.steer(edit self, tick: Size, edit log: List<Event>) {
   proved require matches_log(@car.bookings, @index, log)
-  claim is_step(old self, self, old log, log)
+  claim is_step(old self, self, tick, old log, log)
 
   match @car.next_action() {
     :rest => {}
@@ -138,14 +217,14 @@ fn Elevator.steer(edit self, tick: Size, edit log: List<Event>) {
 
 fn Elevator.let_off(edit self, tick: Size, edit log: List<Event>) {
   proved require matches_log(@car.bookings, @index, log)
-  claim is_step(old self, self, old log, log)
+  claim is_step(old self, self, tick, old log, log)
 
   record_each(edit log, @car.let_off(), tick, :arrived(@index))
 }
 
 fn Elevator.let_on(edit self, tick: Size, edit log: List<Event>) {
   proved require matches_log(@car.bookings, @index, log)
-  claim is_step(old self, self, old log, log)
+  claim is_step(old self, self, tick, old log, log)
 
   record_each(edit log, @car.let_on(), tick, :boarded(@index))
 }
@@ -196,6 +275,9 @@ fn Elevator.fly(edit self, tick: Size) {
 
 // The proofs in car.stet count floors, and can't see a motion model that never gets there.
 fn Elevator.check_nobody_is_overdue(self, tick: Size) {
+  proved require is_in_order(@car.bookings)
+  claim succeeds == is_nobody_overdue(self, tick)
+
   oldest = @car.bookings.first() else return
   if tick - oldest.booked_at > longest_journey(@car.building) {
     fail Incident.overdue(tick, @index, oldest.passenger)
@@ -206,6 +288,8 @@ fn Elevator.check_nobody_is_overdue(self, tick: Size) {
 // the whole shaft to fetch them, and along it once more to deliver them. It stops at every floor,
 // and there its doors are held open once for people getting off, and again for each seat.
 fn longest_journey(building: Building) -> Int {
+  claim result > 0
+
   flight = building.floor_height.ceil_div(building.max_speed)
     + 2 * building.max_speed.ceil_div(building.acceleration)
   stop = (building.capacity + 1) * (building.door_ticks + 1)

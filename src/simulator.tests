@@ -64,6 +64,17 @@ test "a car that never gets there stops the run" with MotionModel = StuckDrive {
   expect run(one_seat, passengers_of([(0, 0, 2)])) fails Incident.overdue(2017, 0, 0)
 }
 
+test "a held call doesn't outlast the car that it's waiting for" with MotionModel = StuckDrive {} {
+  expect run(one_seat, passengers_of([(0, 0, 2), (0, 3, 0)])) fails Incident.overdue(2017, 0, 0)
+}
+
+test "a long queue isn't overdue while it keeps moving" {
+  passengers = passengers_of(List.filled(30, (0, 0, 5)))
+  log = run(one_seat, passengers)
+  expect_everybody_served(one_seat, passengers, log)
+  expect event.waits(log, passengers)[29] is some(ticks) and ticks > 5 * longest_journey(one_seat)
+}
+
 test "an unsafe step stops the run, and names the car" {
   MotionModel.step.answer_next(Motion { height: -5, speed: -5 })
   expect run(
