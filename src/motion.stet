@@ -31,7 +31,7 @@ pub fn check_step(building: Building, before: Motion, after: Motion) {
 
 // The limit holds for the distance that the car really moved, and not only for the speed that the
 // model reports.
-spec fn is_safe_step(building: Building, before: Motion, after: Motion) -> Bool {
+pub spec fn is_safe_step(building: Building, before: Motion, after: Motion) -> Bool {
   0 <= after.height <= building.top_floor * building.floor_height
     and -building.max_speed <= after.height - before.height <= building.max_speed
     and after.speed == after.height - before.height

@@ -7,7 +7,7 @@ import ./dispatch
 import ./event { Event, What }
 import ./journey { Journey, continued, journey }
 import ./motion { Hazard }
-import ./motion_model { Motion }
+import ./motion_model { Motion, MotionModel }
 import ./passenger { Passenger, is_runnable }
 
 // Why a run was stopped.
@@ -45,6 +45,10 @@ pub fn run(building: Building, passengers: [Passenger]) -> List<Event> {
         and sent_at <= arrived_at <= sent_at + longest_journey(building) + 1
     }
   }
+
+  // A step that's found unsafe stops the run, and there's no other way to the motion model.
+  claim if succeeds { motion.advance never failed }
+  claim never uses MotionModel except [motion.advance]
 
   elevators = List.filled_by(building.cars, index => Elevator { index, car: Car.new(building) })
   var simulation = Simulation { building, elevators }
@@ -145,6 +149,14 @@ fn Simulation.answer_next_call(edit self, passengers: [Passenger]) {
   claim is_sound(self, passengers) and only_answers(old self, self)
   claim @next_caller == old @next_caller + if @is_holding { 0 } else { 1 }
 
+  // The dispatcher is asked about this caller and the cars as they are, and that's what is logged.
+  claim @log.size == (old @log).size + 1
+    and @log.last() is some(event)
+    and event.passenger == old @next_caller
+    and event.what is :decided(cars, answer)
+    and cars == (old @elevators).map(elevator => elevator.car.status())
+    and answer == dispatch.assign(cars, @building.capacity, passengers[event.passenger].trip)
+
   passenger = @next_caller
   trip = passengers[passenger].trip
   cars = @elevators.map(elevator => elevator.car.status())
@@ -199,6 +211,14 @@ fn Elevator.steer(edit self, tick: Size, edit log: List<Event>) {
   proved require matches_log(@car.bookings, @index, log)
   claim is_step(old self, self, tick, old log, log)
 
+  // Nobody gets on or off unless the car is at rest, and level with their own floor.
+  claim every booking in old @car.bookings {
+    if journey(log, booking.passenger) != journey(old log, booking.passenger) {
+      floor = if booking.is_aboard { booking.trip.to } else { booking.trip.from }
+      @motion.speed == 0 and @motion.height == floor * @car.building.floor_height
+    }
+  }
+
   match @car.next_action() {
     :rest => {}
     :turn => if @is_standing() { @car.proceed() }
@@ -218,6 +238,8 @@ fn Elevator.steer(edit self, tick: Size, edit log: List<Event>) {
 fn Elevator.let_off(edit self, tick: Size, edit log: List<Event>) {
   proved require matches_log(@car.bookings, @index, log)
   claim is_step(old self, self, tick, old log, log)
+  claim @motion == old @motion and @car.position == old @car.position
+  claim changes_only_here(old self, old log, log)
 
   record_each(edit log, @car.let_off(), tick, :arrived(@index))
 }
@@ -225,6 +247,8 @@ fn Elevator.let_off(edit self, tick: Size, edit log: List<Event>) {
 fn Elevator.let_on(edit self, tick: Size, edit log: List<Event>) {
   proved require matches_log(@car.bookings, @index, log)
   claim is_step(old self, self, tick, old log, log)
+  claim @motion == old @motion and @car.position == old @car.position
+  claim changes_only_here(old self, old log, log)
 
   record_each(edit log, @car.let_on(), tick, :boarded(@index))
 }
@@ -267,6 +291,11 @@ fn record(edit log: List<Event>, take event: Event) {
 }
 
 fn Elevator.fly(edit self, tick: Size) {
+  claim self == Elevator { ..old self, motion: @motion }
+  claim if succeeds {
+    @motion == old @motion or motion.is_safe_step(@car.building, old @motion, @motion)
+  }
+
   if @is_standing() { return }
   @motion = motion.advance(@car.building, @motion, @car.position.floor) catch hazard {
     fail Incident.unsafe_step(tick, @index, hazard)

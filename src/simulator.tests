@@ -1,6 +1,5 @@
 import ./building { Floor, Site }
 import ./helpers { World, expect_everybody_served, passengers_of }
-import ./motion_model { MotionModel }
 
 const one_seat = Building {
   top_floor: 5,

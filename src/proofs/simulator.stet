@@ -179,3 +179,11 @@ proof fn busy_cars_have_time_left(simulation: Simulation, passengers: [Passenger
     prove is_in_care_of(journey(simulation.log, elevator.car.bookings[0].passenger), elevator.index)
   }
 }
+
+// Only those whose next stop is the car's floor get any further.
+spec fn changes_only_here(elevator: Elevator, before: [Event], after: [Event]) -> Bool {
+  every booking in elevator.car.bookings {
+    booking.next_floor() == elevator.car.position.floor
+      or journey(after, booking.passenger) == journey(before, booking.passenger)
+  }
+}
