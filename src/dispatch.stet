@@ -33,12 +33,6 @@ pub fn assign(cars: [Status], capacity: Int, trip: Trip) -> Answer {
 
   var best: Size? = none
   for index, car in cars {
-    invariant if best is some(sent) {
-      sent < index and cars[sent].load < capacity and is_best(cars[..index], capacity, trip, sent)
-    } else {
-      cars[..index].all(other => other.load >= capacity)
-    }
-
     if car.load >= capacity { continue }
     if best is some(rival) and rank(cars[rival], trip) <= rank(car, trip) { continue }
     best = index

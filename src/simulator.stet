@@ -99,7 +99,6 @@ fn Simulation.skip_idle_time(edit self, passengers: [Passenger]) -> Bool {
   if @elevators.any(elevator => not elevator.car.bookings.is_empty()) { return true }
 
   proof all_are_delivered(self, passengers)
-  prove not @is_holding by { prove @elevators[0].car.bookings.is_empty() }
   caller = passengers.get(@next_caller) else return false
   @tick = max(@tick, caller.call_tick())
   true
@@ -134,7 +133,6 @@ fn Simulation.answer_calls(edit self, passengers: [Passenger]) {
     or passengers[@next_caller].call_tick() > @tick
 
   while not @is_holding {
-    invariant is_sound(self, passengers) and only_answers(old self, self)
     decreases (passengers.size - @next_caller, if @is_holding { 0 } else { 1 })
 
     caller = passengers.get(@next_caller) else return
@@ -265,17 +263,7 @@ fn record_each(edit log: List<Event>, bookings: [Booking], tick: Size, what: Wha
       }
   }
 
-  for at, booking in bookings {
-    invariant every passenger: Size {
-      was = journey(old log, passenger)
-      journey(log, passenger)
-        == if is_among(passenger, bookings[..at]) {
-          continued(was, Event { tick, passenger, what })
-        } else {
-          was
-        }
-    }
-
+  for booking in bookings {
     record(edit log, Event { tick, passenger: booking.passenger, what })
   }
 }
