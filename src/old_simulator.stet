@@ -72,6 +72,17 @@ fn check_steps(building: Building, edit cars: [Motion], steps: [Step]) {
     }
   }
 
+  claim if succeeds {
+    every at, step in steps {
+      before = last_motion((old cars).get(step.car) else Motion {}, steps[..at], step.car)
+      motion.is_safe_step(building, before, Motion { height: step.height, speed: step.speed })
+    }
+  }
+
+  claim if succeeds {
+    every car, start in old cars { cars[car] == last_motion(start, steps, car) }
+  }
+
   for Step { tick, car, height, speed } in steps {
     after = Motion { height, speed }
     motion.check_step(building, cars[car], after) catch hazard {
@@ -80,4 +91,10 @@ fn check_steps(building: Building, edit cars: [Motion], steps: [Step]) {
 
     cars[car] = after
   }
+}
+
+spec fn last_motion(start: Motion, steps: [Step], car: Int) -> Motion {
+  last = steps.last() else return start
+  if last.car == car { return Motion { height: last.height, speed: last.speed } }
+  last_motion(start, steps[..steps.size - 1], car)
 }

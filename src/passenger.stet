@@ -22,7 +22,11 @@ pub fn Trip.fits(self, building: Building) -> Bool {
 
 pub data Passenger { second: Size, trip: Trip }
 
-pub fn Passenger.call_tick(self) -> Int { @second * ticks_per_second }
+pub fn Passenger.call_tick(self) -> Int {
+  claim result == 10 * @second  // The old simulator's tick is a tenth of a second.
+
+  @second * ticks_per_second
+}
 
 // Whether a simulator can run these passengers: they're in order of time, and on real floors.
 pub fn is_runnable(building: Building, passengers: [Passenger]) -> Bool {

@@ -208,6 +208,7 @@ fn Elevator.is_standing(self) -> Bool {
 fn Elevator.steer(edit self, tick: Size, edit log: List<Event>) {
   proved require matches_log(@car.bookings, @index, log)
   claim is_step(old self, self, tick, old log, log)
+  claim @motion == old @motion
 
   // Nobody gets on or off unless the car is at rest, and level with their own floor.
   claim every booking in old @car.bookings {
@@ -281,7 +282,8 @@ fn record(edit log: List<Event>, take event: Event) {
 fn Elevator.fly(edit self, tick: Size) {
   claim self == Elevator { ..old self, motion: @motion }
   claim if succeeds {
-    @motion == old @motion or motion.is_safe_step(@car.building, old @motion, @motion)
+    (@motion == old @motion and @motion.speed == 0)
+      or motion.is_safe_step(@car.building, old @motion, @motion)
   }
 
   if @is_standing() { return }
