@@ -79,29 +79,52 @@ floors).
 | deaf-top | A call from the top floor is never answered. |
 
 ## How far to trust it
-**Proved,** of the new program:
-- The dispatcher sends the cheapest car with room, breaks ties as above, and holds a call only when
-  every car is full. The costs themselves are only tested.
+Nothing is proved about the Rust, and the proofs suppose that calls to it return.
+
+**Proved,** of the new dispatcher and simulator:
+- The dispatcher is told each car's real floor, heading, load and stops. Each cost is the policy's,
+  with the distance counted by following the sweep a floor at a time. It sends the cheapest car with
+  room, breaks ties as above, and holds a call only when every car is full.
 - No car has more bookings than seats, or aims for a floor that isn't there.
 - A car never chooses to rest while it has a booking, or to pass a stop at which somebody is due.
   Each move or turn brings it closer to the next stop of every one of its passengers, and a new
-  booking never sets them back. That counts floors and not time, and the loop that drives the cars
-  is only tested.
-- Two logs are said to agree only if all their assignments and rides match. A reported disagreement
-  is in both logs, and is the first.
-- The shrinker returns either the passengers that it was given or a list that it has replayed and
-  seen disagree. It has also replayed that list without each passenger in turn, and seen agreement.
-  That a later replay gives the same answer depends on the Rust, and is only tested.
+  booking never sets them back.
+- Every run ends. Unless it's stopped by one of the checks below, everybody is sent one car, gets on
+  it and gets off it, each time with the car at rest and level with their floor. That ordinary runs
+  aren't stopped is only tested.
+- Calls are answered in order, and never before they're made. Once a held call is first in the
+  queue, it waits at most two ticks longer than the limit on a journey, below. That rests on the
+  check of each journey.
+
+**Proved,** of the comparison:
+- Both simulators are run on the same building and passengers, and the old one is given the fault.
+  Their logs are said to agree only if all their assignments and rides match. A reported
+  disagreement is in both logs, and is the first. That the Rust's log is handed on unchanged is only
+  tested.
+- A shrunken case was run through both simulators and seen to disagree. It was also run without each
+  passenger in turn, and seen to agree. That's the case that's told and saved. That a later replay
+  gives the same answer depends on the Rust, and is only tested, as is that shrinking ends.
+- The exit code is never 0 after a disagreement, never 1 without a story, and neither after a
+  comparison was stopped. Every story is made from a real comparison of the passengers in it, but
+  its wording and printing are only tested.
 
 **Checked on every run,** which stops with exit code 3 otherwise:
-- At each step, the new simulator's cars are inside their shafts and their limits of speed and
-  acceleration. The old simulator's own cars aren't checked.
-- Once a car is sent, its passenger arrives within the time that the slowest possible sweep takes.
+- At each step, both simulators' cars are inside their shafts and their limits of speed and
+  acceleration. The check is proved to pass just the safe steps. That the Rust shows it every one
+  of the old simulator's steps is only tested.
+- In the new simulator, a passenger arrives within a limit of their car being sent. The limit is
+  meant to be the time of the slowest possible sweep, but its formula is only tested. The old
+  simulator has no such limit, so a bug that stalled one of its cars would hang the program.
 - Until they disagree, both dispatchers are shown exactly the same cars.
+- A shrunken case still disagrees when it's run once more, just before it's told.
+
+A case file is also read back and compared before it's saved, and a difference is a panic.
 
 **Only tested:**
-- That the dispatchers agree, and that everybody arrives, in every building and pattern and in
-  generated small buildings, with ties and full cars.
+- That the dispatchers agree, in every building and pattern and in generated small buildings, with
+  ties and full cars.
 - That every fault is caught, and that its saved case disagrees when it's replayed and agrees without
   any one passenger.
-- The traffic, the case files, the story, and all of the Rust.
+- That the passengers who are compared are those that the options or the file ask for.
+- How long doors and flights take, the traffic, the case files' format, the story, and all of the
+  Rust.
