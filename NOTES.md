@@ -23,8 +23,8 @@
 - Every run starts with all cars at floor 0. A car with nothing to do stays where it is.
 - Calls come on whole seconds, and those in the same second are answered in the order listed.
 - A car that has been sent is never swapped for another.
-- A run is stopped if a passenger hasn't arrived within the slowest possible sweep of their car being
-  sent. Time in the queue doesn't count toward that, so a long queue that keeps moving isn't an error.
+- A passenger is overdue by the time since their car was sent. Time in the queue doesn't count, so a
+  long queue that keeps moving doesn't stop the run.
 - A moving car's floor is the next one that it can still stop at.
 - Doors stay open for the building's door time after the last person steps through them.
 - `--runs` tries seeds upward from `--seed`, and stops at the first disagreement.

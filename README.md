@@ -90,8 +90,8 @@ Nothing is proved about the Rust, and the proofs suppose that calls to it return
   Each move or turn brings it closer to the next stop of every one of its passengers, and a new
   booking never sets them back.
 - Every run ends. Unless it's stopped by one of the checks below, everybody is sent one car, gets on
-  it and gets off it, each time with the car at rest and level with their floor. That ordinary runs
-  aren't stopped is only tested.
+  it and gets off it. People only get on or off a car that's at rest and level with their floor.
+  That ordinary runs aren't stopped is only tested.
 - Calls are answered in order, and never before they're made. Once a held call is first in the
   queue, it waits at most two ticks longer than the limit on a journey, below. That rests on the
   check of each journey.
