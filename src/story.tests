@@ -48,6 +48,16 @@ test "a passenger whom the old dispatcher strands is said to wait forever" {
   expect not story.contains("At first")
 }
 
+test "a car that the old one overprices isn't given as the only reason that it was sent" {
+  passengers = passengers_of([(0, 0, 16), (0, 16, 17), (13, 16, 17)])
+  scenario = Scenario { site: :tower, fault: :short_mask, passengers }
+  runs = comparison.compare(scenario)
+  story = tell(scenario, runs, runs.disagreement else panic("they agreed"))
+  expect story.contains("The old one sends car A, and the new one sends car B.")
+  expect story.contains("The old one prices car A at 20, and the new one at 15.")
+  expect story.contains("The old one prices car B at 20, and the new one at 10.")
+}
+
 fn reason_for(old_costs: [Int?], old_car: Size?, new_costs: [Int?], new_car: Size?) -> Text {
   old_answer = Answer { costs: old_costs, car: old_car }
   new_answer = Answer { costs: new_costs, car: new_car }
