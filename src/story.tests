@@ -71,3 +71,32 @@ test reason_for {
   [20, 20], 1, [20, 20], 0        => "Both find that these two cars cost the same, but they break the tie differently."
   [20, 25], 1, [20, 25], 0        => "They agree on the costs, but the old one doesn't send the cheapest car."
 }
+
+// Few enough that ties are common.
+type Points = Int where 1 <= it <= 4
+type Prices = List<(Points?, Points?)> where it.size <= 4
+
+fn cheapest(costs: [Int?]) -> Size? {
+  lowest = try costs.filter_map(cost => cost).min()
+  costs.find(lowest)
+}
+
+test "the reason names every price that it takes to change the old one's mind" (prices: Prices) {
+  old_costs: List<Int?> = prices.map(((old_cost, _)) => old_cost)
+  new_costs: List<Int?> = prices.map(((_, new_cost)) => new_cost)
+  (old_car, new_car) = (cheapest(old_costs), cheapest(new_costs))
+  if old_car == new_car { return }
+
+  // An engineer corrects just the prices that she's told of, and asks again about the two cars.
+  told = reason_for(old_costs, old_car, new_costs, new_car)
+  var corrected = List<Int?>.filled(prices.size, none)
+  for car in [old_car, new_car].filter_map(car => car) {
+    corrected[car] = if told.contains("car {car_letter(car)}") {
+      new_costs[car]
+    } else {
+      old_costs[car]
+    }
+  }
+
+  expect cheapest(corrected) == new_car
+}
