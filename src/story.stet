@@ -73,7 +73,7 @@ fn choice(scenario: Scenario, found: Disagreement) -> Text {
     + "who is going from floor {trip.from} to floor {trip.to}:"
   section(title, rows, [:left, :left, :left, :left, :right, :right])
     + "  The old one {action(found.old_answer)}, and the new one {action(found.new_answer)}.\n"
-    + "  {reason(found)}\n"
+    + reasons(found).map(reason => "  {reason}\n").join("")
 }
 
 fn whereabouts(car: Status) -> Text {
@@ -100,25 +100,29 @@ fn action(answer: Answer) -> Text {
   answer.car.map(car => "sends car {car_letter(car)}") else "holds the call"
 }
 
-// Explains the choice from the two answers alone, as it must for a bug that nobody planted.
-fn reason(found: Disagreement) -> Text {
+// Explains the choice from the two answers alone, as it must for a bug that nobody planted. Either
+// car's price may have tipped it, so both are given if both differ.
+fn reasons(found: Disagreement) -> List<Text> {
   Disagreement { old_answer, new_answer, .. } = found
   chosen = [old_answer.car, new_answer.car].filter_map(car => car)
-  for car in chosen {
-    name = "car {car_letter(car)}"
-    match (old_answer.costs[car], new_answer.costs[car]) {
-      (some(_), none) => return "Only the old one thinks that {name} can take the call."
-      (none, some(_)) => return "Only the new one thinks that {name} can take the call."
-      (some(old_cost), some(new_cost)) if old_cost != new_cost =>
-        return "The old one prices {name} at {old_cost}, and the new one at {new_cost}."
-      else => {}
-    }
-  }
+  differences = chosen.filter_map(car => price_difference(found, car))
+  if not differences.is_empty() { return differences }
 
   if chosen is [first, second] and new_answer.costs[first] == new_answer.costs[second] {
-    "Both find that these two cars cost the same, but they break the tie differently."
+    ["Both find that these two cars cost the same, but they break the tie differently."]
   } else {
-    "They agree on the costs, but the old one doesn't send the cheapest car."
+    ["The old one doesn't send the cheapest car, even by its own costs."]
+  }
+}
+
+fn price_difference(found: Disagreement, car: Size) -> Text? {
+  name = "car {car_letter(car)}"
+  match (found.old_answer.costs[car], found.new_answer.costs[car]) {
+    (some(_), none) => "Only the old one thinks that {name} can take the call."
+    (none, some(_)) => "Only the new one thinks that {name} can take the call."
+    (some(old_cost), some(new_cost)) if old_cost != new_cost =>
+      "The old one prices {name} at {old_cost}, and the new one at {new_cost}."
+    else => none
   }
 }
 

@@ -61,15 +61,17 @@ test "a car that the old one overprices isn't given as the only reason that it w
 fn reason_for(old_costs: [Int?], old_car: Size?, new_costs: [Int?], new_car: Size?) -> Text {
   old_answer = Answer { costs: old_costs, car: old_car }
   new_answer = Answer { costs: new_costs, car: new_car }
-  reason(Disagreement { at: 0, tick: 0, passenger: 0, cars: [], old_answer, new_answer })
+  found = Disagreement { at: 0, tick: 0, passenger: 0, cars: [], old_answer, new_answer }
+  reasons(found).join(" ")
 }
 
 test reason_for {
-  [15, 20], 0, [none, 20], 1      => "Only the old one thinks that car A can take the call."
-  [none, none], none, [30, 20], 1 => "Only the new one thinks that car B can take the call."
-  [20, 25], 0, [20, 15], 1        => "The old one prices car B at 25, and the new one at 15."
-  [20, 20], 1, [20, 20], 0        => "Both find that these two cars cost the same, but they break the tie differently."
-  [20, 25], 1, [20, 25], 0        => "They agree on the costs, but the old one doesn't send the cheapest car."
+  [15, 20], 0, [none, 20], 1       => "Only the old one thinks that car A can take the call."
+  [none, none], none, [30, 20], 1  => "Only the new one thinks that car B can take the call."
+  [20, 25], 0, [20, 15], 1         => "The old one prices car B at 25, and the new one at 15."
+  [20, 20], 1, [20, 20], 0         => "Both find that these two cars cost the same, but they break the tie differently."
+  [20, 25], 1, [20, 25], 0         => "The old one doesn't send the cheapest car, even by its own costs."
+  [20, 25, 30], 1, [20, 25, 35], 0 => "The old one doesn't send the cheapest car, even by its own costs."
 }
 
 // Few enough that ties are common.
