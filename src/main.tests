@@ -137,3 +137,9 @@ test "a missing or damaged file is named" {
   expect liftdiff("replay case") == 2
   expect has_logged("case, line 2: the building has no such floor")
 }
+
+test "a story that can't be written is an error" {
+  io.save("case", recorded)
+  Stdout.lost = true
+  expect liftdiff("replay case") == 2 and has_logged("can't write the output")
+}
