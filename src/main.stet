@@ -90,6 +90,11 @@ fn run(command: Command) -> Outcome {
     comparison.compare returned _ and comparison.compare never failed
   }
 
+  // There's no verdict unless all that was printed has been written out.
+  claim if succeeds {
+    after Console.print(_) returned _ { Stdout.flush returned :done }
+  }
+
   match command {
     :compare(options) => compare_traffic(options)
     :replay(file) => replay(file.path())
