@@ -13,8 +13,9 @@ Building needs cargo, but no crates. Keep out/liftdiff.foreign beside the progra
     out/liftdiff replay case.txt                    # Run a case file as it is.
     out/liftdiff shrink case.txt --save small.txt   # Shrink one, such as traffic that you recorded.
 
-It exits with 0 if the dispatchers agree, 1 if they don't, 2 for a bad option or file, and 3 if a
-simulation went wrong. The second example shrinks 200 passengers to two, and its story ends:
+It exits with 0 if the dispatchers agree, 1 if they don't, 2 for a bad option or file or for output
+that can't be written, and 3 if a simulation went wrong. The second example shrinks 200 passengers
+to two, and its story ends:
 
     At 0:01.0 they disagree about Bo, who is going from floor 0 to floor 3:
       car  where              load    stops  old cost  new cost

@@ -95,11 +95,15 @@ fn run(command: Command) -> Outcome {
     after Console.print(_) returned _ { Stdout.flush returned :done }
   }
 
-  match command {
+  outcome = match command {
     :compare(options) => compare_traffic(options)
     :replay(file) => replay(file.path())
     :shrink(file, options) => shrink_file(file.path(), options.save?.path())
   }
+
+  // The runtime only reports lost output if main returns 0, which a disagreement never does.
+  if Stdout.flush() is :failed(reason) { fail bad_input("can't write the output: {reason}") }
+  outcome
 }
 
 fn compare_traffic(options: Compare) -> Outcome {
