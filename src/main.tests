@@ -143,3 +143,33 @@ test "a story that can't be written is an error" {
   Stdout.lost = true
   expect liftdiff("replay case") == 2 and has_logged("can't write the output")
 }
+
+// An old simulator with a car that never leaves the lobby. The real one would never return.
+type NeverLeaves { tick: Size = 0 }
+
+fn NeverLeaves.show_steps(edit self) -> OldSimulator.RunStep {
+  if @tick > 100_000 { return :ok([]) }
+  first = @tick
+  @tick += 250
+  steps =
+    List.filled_by(1000, at => Step { tick: first + at / 4, car: at % 4, height: 0, speed: 0 })
+  :watch(glue.Paused.made_up(), steps)
+}
+
+NeverLeaves is OldSimulator {
+  fn run(
+    edit self,
+    _building: Building,
+    _passengers: [Passenger],
+    _fault: Fault?,
+  ) -> OldSimulator.RunStep {
+    @show_steps()
+  }
+
+  fn run_watch(edit self, take _call: glue.Paused) -> OldSimulator.RunStep { @show_steps() }
+}
+
+test "an old simulator whose car stalls is stopped" with OldSimulator = NeverLeaves {} {
+  expect liftdiff("compare --passengers 1") == 3
+  expect has_logged("seed 1: in the old simulator, at 20:34.8, the cars have stalled")
+}
