@@ -87,3 +87,56 @@ test "a step is judged against the same car's last one, even from an earlier bat
     Step { tick: 1, car: 1, height: 20, speed: 20 },
   ]) fails UnsafeStep { tick: 1, car: 1, hazard: :too_sudden }
 }
+
+// What the cars do forever, once they've stopped delivering anybody.
+type Stall = parked | rocking | parked_with_clock_stopped
+
+// An old simulator that serves the first few passengers properly, and then stalls.
+type Stalling { served: Size, stall: Stall, last_steps: List<Step> = [], batches: Size = 0 }
+
+Stalling is OldSimulator {
+  fn run(
+    edit self,
+    building: Building,
+    passengers: [Passenger],
+    fault: Fault?,
+  ) -> OldSimulator.RunStep {
+    var shown = List.filled_by(building.cars, car => Step { tick: 0, car, height: 0, speed: 0 })
+    _ = OldSimulator.run(
+      building,
+      passengers.first_items(@served),
+      fault,
+      steps => shown.extend(steps),
+    )
+    @last_steps = shown.last_items(building.cars)
+    :watch(glue.Paused.made_up(), shown)
+  }
+
+  fn run_watch(edit self, take _call: glue.Paused) -> OldSimulator.RunStep {
+    @batches += 1
+    if @batches > 100 { panic("the stalled run was never stopped") }
+
+    // A rocking car goes a millimeter toward the middle of its shaft, and back.
+    var steps = List<Step>()
+    for round in 0..200 {
+      for Step { tick, car, height, .. } in @last_steps {
+        sway = if @stall is not :rocking { 0 } else if height == 0 { 1 } else { -1 }
+        (offset, speed) = if round % 2 == 0 { (sway, sway) } else { (0, -sway) }
+        later = if @stall is :parked_with_clock_stopped { 0 } else { 200 * @batches + round }
+        steps.push(Step { tick: tick + later, car, height: height + offset, speed })
+      }
+    }
+
+    :watch(glue.Paused.made_up(), steps)
+  }
+}
+
+test "a run is stopped however and whenever its cars stall" (
+  world: World,
+  served: u8,
+  stall: Stall,
+) {
+  with OldSimulator = Stalling { served, stall } {
+    expect run(world.building(), world.passengers(), none) fails _
+  }
+}
