@@ -114,8 +114,9 @@ Nothing is proved about the Rust, and the proofs suppose that calls to it return
   acceleration. The check is proved to pass just the safe steps. That the Rust shows it every one
   of the old simulator's steps is only tested.
 - In the new simulator, a passenger arrives within a limit of their car being sent. The limit is
-  meant to be the time of the slowest possible sweep, but its formula is only tested. The old
-  simulator has no such limit, so a bug that stalled one of its cars would hang the program.
+  meant to be the time of the slowest possible sweep, but its formula is only tested.
+- In the old simulator, no more than that limit goes by without somebody getting off a car. A bug
+  that loops inside a single tick of the Rust would still hang the program.
 - Until they disagree, both dispatchers are shown exactly the same cars.
 - A shrunken case still disagrees when it's run once more, just before it's told.
 

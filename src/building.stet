@@ -19,6 +19,18 @@ pub data Building {
 
 pub fn Building.height_of(self, floor: Floor) -> Int { floor * @floor_height }
 
+// The most ticks from sending a car until its passenger gets off. At worst the car goes up and down
+// the whole shaft to fetch them, and along it once more to deliver them. It stops at every floor,
+// and there its doors are held open once for people getting off, and again for each seat.
+pub fn longest_journey(building: Building) -> Int {
+  claim result > 0
+
+  flight = building.floor_height.ceil_div(building.max_speed)
+    + 2 * building.max_speed.ceil_div(building.acceleration)
+  stop = (building.capacity + 1) * (building.door_ticks + 1)
+  3 * (building.top_floor + 1) * (flight + stop)
+}
+
 // `rush` is how many people call each minute in a rush hour. It's a little less than the cars can
 // carry, so they often fill, but the queue doesn't grow without end.
 pub table Site | top_floor: Floor | cars: Positive | capacity: Positive | floor_height: Positive

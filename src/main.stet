@@ -4,7 +4,7 @@ import system
 import ./building { Site }
 import ./comparison { Comparison, Disagreement, OutOfStep, Unrepeatable }
 import ./case_file
-import ./old_simulator { Fault, UnsafeStep }
+import ./old_simulator { Fault, Stalled, UnsafeStep }
 import ./scenario { Scenario }
 import ./simulator { Incident }
 import ./story
@@ -188,13 +188,14 @@ fn shrink_and_tell(label: Str, scenario: Scenario, found: Disagreement, save: Pa
 // Runs some simulations, and words whatever stops one.
 fn simulating<T>(
   label: Str,
-  work: fn() -> T fails Incident | UnsafeStep | OutOfStep | Unrepeatable,
+  work: fn() -> T fails Incident | UnsafeStep | Stalled | OutOfStep | Unrepeatable,
 ) -> T {
   work() catch cause {
     message = match cause {
       Incident(incident) => summary.incident(incident)
       UnsafeStep(step) =>
         "in the old simulator, " + summary.incident(:unsafe_step(step.tick, step.car, step.hazard))
+      Stalled(stall) => "in the old simulator, at {clock(stall.tick)}, the cars have stalled"
       OutOfStep(step) => "the simulators differ at event {step.at + 1}, but not over an assignment"
       Unrepeatable(_) => "the disagreement didn't come back when the same passengers were run again"
     }

@@ -3,7 +3,7 @@
 
 mod stet;
 use legacy::dispatch::{self, Call, Dispatcher};
-use legacy::motion::Drive;
+use legacy::motion::{Drive, Motion};
 use legacy::simulator;
 use stet::{Answer, Building, Direction, Event, Fault, Passenger, Status, Step, Stopped, What};
 
@@ -27,14 +27,15 @@ pub fn run(
     let passengers: Vec<_> = passengers.iter().map(old_passenger).collect();
 
     let mut steps = Vec::with_capacity(STEPS_PER_BATCH);
-    let outcome = simulator::run(&old_building, &dispatcher, &passengers, |tick, car, motion| {
-        steps.push(Step { tick: tick as usize, car, height: motion.height, speed: motion.speed });
+    let gather = |tick, car, Motion { height, speed, .. }, delivered| {
+        steps.push(Step { tick: tick as usize, car, height, speed, delivered });
         if steps.len() == STEPS_PER_BATCH {
             watch(&steps)?;
             steps.clear();
         }
         Ok(())
-    });
+    };
+    let outcome = simulator::run(&old_building, &dispatcher, &passengers, gather);
 
     // Once `watch` has stopped the run, the call fails, and what's returned here is dropped.
     let log = outcome.and_then(|log| watch(&steps).map(|()| log)).unwrap_or_default();

@@ -1,6 +1,6 @@
 // The team's older simulator, in Rust, with its own dispatcher.
 import glue
-import ./building { Building }
+import ./building { Building, longest_journey }
 import ./event { Event }
 import ./motion { Hazard }
 import ./motion_model { Motion }
@@ -19,8 +19,8 @@ pub table Fault | summary: Str {
 // The name as it's written on the command line and in a case file.
 pub fn Fault.spelling(self) -> Text { @name.replace("_", "-") }
 
-// Where one of the old simulator's cars is after a tick.
-pub data Step { tick: Size, car: Size, height: Int, speed: Int }
+// Where one of the old simulator's cars is after a tick, and whether anybody got off it.
+pub data Step { tick: Size, car: Size, height: Int, speed: Int, delivered: Bool = false }
 
 // Call it through `run`, which checks its cars.
 pub port OldSimulator {
@@ -38,7 +38,10 @@ pub port OldSimulator {
 
 pub data UnsafeStep { tick: Size, car: Size, hazard: Hazard }
 
-// Returns the old simulator's log, or stops it if one of its cars takes an unsafe step.
+// Nobody has got off any car for longer than a journey can take.
+pub data Stalled { tick: Size }
+
+// Returns the old simulator's log, or stops it if its cars take an unsafe step or stall.
 pub fn run(building: Building, passengers: [Passenger], fault: Fault?) -> List<Event> {
   require is_runnable(building, passengers)
   claim before OldSimulator.run(given_building, given_passengers, given_fault) {
@@ -46,14 +49,15 @@ pub fn run(building: Building, passengers: [Passenger], fault: Fault?) -> List<E
   }
 
   claim OldSimulator.run called
-  claim if succeeds { check_steps never failed }
+  claim if succeeds { check_steps never failed and check_progress never failed }
   claim if succeeds {
     result.all(event => event.fits(building.cars, passengers.size))
   }
 
-  var cars = List.filled(building.cars, Motion {})
+  var cars = List.filled(building.cars, Motion {}), since_delivery = 0
   log = OldSimulator.run(building, passengers, fault, steps => {
     check_steps(building, edit cars, steps)
+    check_progress(building, edit since_delivery, steps)
   })
 
   if not log.all(event => event.fits(building.cars, passengers.size)) {
@@ -83,7 +87,7 @@ fn check_steps(building: Building, edit cars: [Motion], steps: [Step]) {
     every car, start in old cars { cars[car] == last_motion(start, steps, car) }
   }
 
-  for Step { tick, car, height, speed } in steps {
+  for Step { tick, car, height, speed, .. } in steps {
     after = Motion { height, speed }
     motion.check_step(building, cars[car], after) catch hazard {
       fail UnsafeStep { tick, car, hazard }
@@ -97,4 +101,20 @@ spec fn last_motion(start: Motion, steps: [Step], car: Int) -> Motion {
   last = steps.last() else return start
   if last.car == car { return Motion { height: last.height, speed: last.speed } }
   last_motion(start, steps[..steps.size - 1], car)
+}
+
+// The old simulator skips the time in which its cars are all empty, so at every step somebody is on
+// their way. Steps are counted, and not ticks, so it doesn't matter what its clock does.
+fn check_progress(building: Building, edit since_delivery: Int, steps: [Step]) {
+  // Steps that deliver nobody add up from batch to batch, and only so many are allowed.
+  claim if succeeds and not steps.is_empty() and steps.all(step => not step.delivered) {
+    since_delivery == old since_delivery + steps.size
+      and since_delivery <= building.cars * longest_journey(building)
+  }
+
+  limit = building.cars * longest_journey(building)
+  for step in steps {
+    since_delivery = if step.delivered { 0 } else { since_delivery + 1 }
+    if since_delivery > limit { fail Stalled { tick: step.tick } }
+  }
 }

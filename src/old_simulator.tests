@@ -56,6 +56,13 @@ test "the old simulator shows every step that its cars take" (world: World) {
   expect shown.last()?.tick == log.last()?.tick
   expect every at, step in shown { step.car == at % building.cars }
 
+  var deliveries = List<(Size, Size)>()
+  for event in log {
+    if event.what is :arrived(car) { deliveries.push_unique((event.tick, car)) }
+  }
+
+  expect shown.filter(step => step.delivered).map(step => (step.tick, step.car)) == deliveries
+
   // The new simulator's cars take the same steps, and it asks the motion model for each one.
   _ = simulator.run(building, passengers)
   taken = MotionModel.step.calls.filter_map(call => call.result).filter(after => after.speed != 0)
@@ -86,6 +93,14 @@ test "a step is judged against the same car's last one, even from an earlier bat
     Step { tick: 1, car: 0, height: 30, speed: 20 },
     Step { tick: 1, car: 1, height: 20, speed: 20 },
   ]) fails UnsafeStep { tick: 1, car: 1, hazard: :too_sudden }
+}
+
+test "neither a long queue nor a long lull is taken for a stall, with any fault" {
+  building = Site.flats.building()
+  passengers = passengers_of(List.filled(300, (0, 0, 4)) + [(3_155_760_000, 2, 0)])
+  log = run(building, passengers, each(Fault.all))
+  expect log.count(event => event.what is :arrived(_)) == passengers.size
+  expect event.waits(log, passengers)[299] is some(ticks) and ticks > 2 * longest_journey(building)
 }
 
 // What the cars do forever, once they've stopped delivering anybody.
@@ -137,6 +152,6 @@ test "a run is stopped however and whenever its cars stall" (
   stall: Stall,
 ) {
   with OldSimulator = Stalling { served, stall } {
-    expect run(world.building(), world.passengers(), none) fails _
+    expect run(world.building(), world.passengers(), none) fails Stalled { .. }
   }
 }

@@ -1,7 +1,7 @@
 // Runs passengers through a building with the new dispatcher and the old motion model.
 part proofs/simulator
 
-import ./building { Building }
+import ./building { Building, longest_journey }
 import ./car { Booking, Car, is_in_order }
 import ./dispatch
 import ./event { Event, What }
@@ -301,16 +301,4 @@ fn Elevator.check_nobody_is_overdue(self, tick: Size) {
   if tick - oldest.booked_at > longest_journey(@car.building) {
     fail Incident.overdue(tick, @index, oldest.passenger)
   }
-}
-
-// The most ticks from sending a car until its passenger gets off. At worst the car goes up and down
-// the whole shaft to fetch them, and along it once more to deliver them. It stops at every floor,
-// and there its doors are held open once for people getting off, and again for each seat.
-fn longest_journey(building: Building) -> Int {
-  claim result > 0
-
-  flight = building.floor_height.ceil_div(building.max_speed)
-    + 2 * building.max_speed.ceil_div(building.acceleration)
-  stop = (building.capacity + 1) * (building.door_ticks + 1)
-  3 * (building.top_floor + 1) * (flight + stop)
 }

@@ -120,12 +120,13 @@ impl Car {
 /// The passengers must be in order of time. Calls are answered in that order, so one that's held
 /// holds up the rest, and is tried again when somebody gets off a car.
 ///
-/// After each tick, `watch` is given the tick and each car's index and motion, and may stop the run.
+/// After each tick, `watch` is given the tick, each car's index and motion, and whether anybody got
+/// off it. It may stop the run.
 pub fn run<E>(
     building: &Building,
     dispatcher: &Dispatcher,
     passengers: &[Passenger],
-    mut watch: impl FnMut(i64, usize, Motion) -> Result<(), E>,
+    mut watch: impl FnMut(i64, usize, Motion, bool) -> Result<(), E>,
 ) -> Result<Vec<Event>, E> {
     let mut cars = vec![Car { heading: UP, ..Car::default() }; building.cars];
     let mut log = Vec::new();
@@ -153,10 +154,11 @@ pub fn run<E>(
         }
 
         for (index, car) in cars.iter_mut().enumerate() {
-            if car.run(building, index, tick, &mut log) {
+            let delivered = car.run(building, index, tick, &mut log);
+            if delivered {
                 held = false;
             }
-            watch(tick, index, car.motion)?;
+            watch(tick, index, car.motion, delivered)?;
         }
         tick += 1;
     }
@@ -183,12 +185,9 @@ mod tests {
             };
             format!("{} {verb} {}", event.tick, event.passenger)
         };
-        run(
-            &building,
-            &Dispatcher { capacity, fault: None },
-            &passengers,
-            |_, _, _| Ok::<_, ()>(()),
-        )
+        run(&building, &Dispatcher { capacity, fault: None }, &passengers, |_, _, _, _| {
+            Ok::<_, ()>(())
+        })
         .unwrap()
         .iter()
         .map(line)
