@@ -99,7 +99,8 @@ pub fn Car.next_action(self) -> Action {
 
 // Aims for the next floor, or turns round.
 pub fn Car.proceed(edit self) {
-  require @next_action() is :move | :turn
+  proved require @next_action() is :move | :turn
+  claim never panics
   claim @bookings == old @bookings and @building == old @building
   claim every booking in @bookings { steps_left(self, booking) < steps_left(old self, booking) }
 
@@ -111,7 +112,8 @@ pub fn Car.proceed(edit self) {
 }
 
 pub fn Car.book(edit self, booking: Booking) {
-  require @bookings.size < @building.capacity and booking.trip.fits(@building)
+  proved require @bookings.size < @building.capacity
+  require booking.trip.fits(@building)
   claim @bookings == old @bookings + [booking] and @building == old @building
   claim every other in old @bookings { steps_left(self, other) == steps_left(old self, other) }
 
