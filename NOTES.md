@@ -8,6 +8,12 @@
   the other one.
 - **When is a car full?** Taken as when its riders and the people it has been sent for fill it, so
   that nobody is left behind at an open door.
+- **Should a cost count the floors that a car will really travel?** Taken as no, since the new
+  dispatcher has to match the old one. Both take a car to its furthest stop, even if that's for
+  somebody who is still waiting behind it, so a nearer car can lose. Changing it means telling both
+  dispatchers which stops are a rider's.
+- **Should the old simulator have a limit in real time?** Taken as no, since any limit would refuse
+  a long enough run. So a Rust bug that loops inside one tick hangs the program.
 
 ## Rules that must always hold
 1. With no fault switched on, both dispatchers give every call the same car, even in a tie or when
@@ -30,10 +36,12 @@
 - `--runs` tries seeds upward from `--seed`, and stops at the first disagreement.
 - `--save` writes only when there's a disagreement, and replaces any file of that name. `shrink`
   refuses to save over its own input.
+- If the case can't be saved, its story isn't told, and the exit code is 2.
 - A case file names its building before its passengers. They may be in any order of time, up to
   second 10^15, and `#` starts a comment.
 - People are named in the order that they call, so names change when a case is shrunk.
 - A shrunken case has no passenger to spare, but it may not be the smallest case there is.
 - If a disagreement doesn't come back when the same passengers are run again, no case is told or
   saved, and the exit code is 3.
+- A simulation that goes wrong is reported in place of any disagreement that came before it.
 - A cost of `-` means that the dispatcher thinks that the car can't take the call.

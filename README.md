@@ -56,6 +56,9 @@ costs:
 - 5 for each floor that it already has to stop at
 - 10 for each stop that the call adds
 
+The floors are an estimate. It takes a car to its furthest stop before it turns, though the car
+turns sooner if that stop is for somebody whom it has yet to fetch.
+
 The cheapest car is sent. A tie goes to the lighter load, and then to the first letter. If every car
 is full, the call is held until somebody gets off, and later calls wait behind it.
 
@@ -84,8 +87,8 @@ Nothing is proved about the Rust, and the proofs suppose that calls to it return
 
 **Proved,** of the new dispatcher and simulator:
 - The dispatcher is told each car's real floor, heading, load and stops. Each cost is the policy's,
-  with the distance counted by following the sweep a floor at a time. It sends the cheapest car with
-  room, breaks ties as above, and holds a call only when every car is full.
+  with the estimate counted a floor at a time. It sends the cheapest car with room,
+  breaks ties as above, and holds a call only when every car is full.
 - No car has more bookings than seats, or aims for a floor that isn't there.
 - A car never chooses to rest while it has a booking, or to pass a stop at which somebody is due.
   Each move or turn brings it closer to the next stop of every one of its passengers, and a new

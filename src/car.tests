@@ -1,4 +1,5 @@
 import ./building { Site }
+import ./dispatch
 
 fn car_booked_for(trips: [(Floor, Floor)]) -> Car {
   var car = Car.new(Site.office.building())
@@ -33,6 +34,19 @@ test "on its way, a car stops only for people who are going its way" {
 
 test "a car goes to the highest call before it turns down" {
   expect stops_for([(3, 0), (7, 3)]) == "+1@7 -1@3 +0@3 -0@0"
+}
+
+test "a car is priced as if it went on to a stop whose passenger is still behind it" {
+  var car = car_booked_for([(2, 0)])
+  car.proceed()
+  car.book(Booking { passenger: 1, trip: Trip { from: 0, to: 4 }, booked_at: 0 })
+
+  // From floor 1 it's charged for five floors, up to 4 and back to 2, and for its three stops.
+  expect dispatch.assign([car.status()], 8, Trip { from: 2, to: 0 }).costs == [2 * 5 + 5 * 3]
+
+  // It really turns at floor 2, one floor on.
+  car.proceed()
+  expect car.position.floor == 2 and car.next_action() is :turn
 }
 
 test "a car's status lists each stop once, and drops a caller's floor when they get on" {
