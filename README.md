@@ -14,8 +14,8 @@ Building needs cargo, but no crates. Keep out/liftdiff.foreign beside the progra
     out/liftdiff shrink case.txt --save small.txt   # Shrink one, such as traffic that you recorded.
 
 It exits with 0 if the dispatchers agree, 1 if they don't, 2 for a bad option or file or for output
-that can't be written, and 3 if a simulation went wrong. The second example shrinks 200 passengers
-to two, and its story ends:
+that can't be written, and 3 if a check stopped a simulation. A panic, as in the Rust, exits with
+101. The second example shrinks 200 passengers to two, and its story ends:
 
     At 0:01.0 they disagree about Bo, who is going from floor 0 to floor 3:
       car  where              load    stops  old cost  new cost
@@ -45,7 +45,7 @@ Its case.txt is below. Delete a passenger's line, or the fault's, and the replay
     1 0 3
 
 A run of 200 passengers takes a few hundredths of a second, and shrinking takes from that to about
-ten seconds. Half a million passengers take about a minute and 3 GB.
+fifteen seconds. Half a million passengers take about a minute and 3 GB.
 
 ## The policy
 Passengers key in their destination when they call. A car sweeps one way for as long as somebody
@@ -83,12 +83,13 @@ floors).
 | deaf-top | A call from the top floor is never answered. |
 
 ## How far to trust it
-Nothing is proved about the Rust, and the proofs suppose that calls to it return.
+Nothing is proved about the Rust, and the proofs suppose that calls to it return. They don't rule
+out a panic, in either language.
 
 **Proved,** of the new dispatcher and simulator:
 - The dispatcher is told each car's real floor, heading, load and stops. Each cost is the policy's,
-  with the estimate counted a floor at a time. It sends the cheapest car with room,
-  breaks ties as above, and holds a call only when every car is full.
+  with the estimate counted a floor at a time. It sends the cheapest car with room, breaks ties as
+  above, and holds a call only when every car is full.
 - No car has more bookings than seats, or aims for a floor that isn't there.
 - A car never chooses to rest while it has a booking, or to pass a stop at which somebody is due.
   Each move or turn brings it closer to the next stop of every one of its passengers, and a new
@@ -108,9 +109,9 @@ Nothing is proved about the Rust, and the proofs suppose that calls to it return
 - A shrunken case was run through both simulators and seen to disagree. It was also run without each
   passenger in turn, and seen to agree. That's the case that's told and saved. That a later replay
   gives the same answer depends on the Rust, and is only tested, as is that shrinking ends.
-- The exit code is never 0 after a disagreement, never 1 without a story, and neither after a
-  comparison was stopped. Every story is made from a real comparison of the passengers in it, but
-  its wording and printing are only tested.
+- The exit code is never 0 after a disagreement, never 1 without a story, and neither if a
+  comparison was stopped or its output couldn't be written. Every story is made from a real
+  comparison of the passengers in it, but its wording, and that it's printed, are only tested.
 
 **Checked on every run,** which stops with exit code 3 otherwise:
 - At each step, both simulators' cars are inside their shafts and their limits of speed and
