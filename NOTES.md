@@ -1,21 +1,16 @@
 # Notes
 
 ## Open questions about the spec
-- **Is a different estimate a disagreement, if the same car is sent?** Taken as no. Only the
-  assignment is compared: which car, or that the call is held.
-- **Does a shrunken case have to be the same disagreement?** Taken as no. Any disagreement counts,
-  so that removing a passenger leaves none at all. With two bugs in play, the short case may show
-  the other one.
-- **When is a car full?** Taken as when its riders and the people it has been sent for fill it, so
-  that nobody is left behind at an open door.
-- **Should a cost count the floors that a car will really travel?** Taken as no, since the new
-  dispatcher has to match the old one. Both take a car to its furthest stop, even if that's for
-  somebody who is still waiting behind it, so a nearer car can lose. Changing it means telling both
-  dispatchers which stops are a rider's.
-- **Should the old simulator have a limit in real time?** Taken as no, since any limit would refuse
-  a long enough run. So a Rust bug that loops inside one tick hangs the program.
+- **May a `--building-file` just name a built-in building?** Taken as yes, since a case file may,
+  and the ticket only refuses a fault or passengers there.
+- **Is `3-3` a rising range?** Taken as no, so it's refused. Write `3`.
+- **How is traffic spread over the trips that are served?** Taken as keeping each pattern's shares
+  from and to the lobby. Any other group starts at any served floor with equal odds, and each person
+  goes to any floor that a car can take them to from there.
 
 ## Rules that must always hold
+They hold in every building, built in or described.
+
 1. With no fault switched on, both dispatchers give every call the same car, even in a tie or when
    cars are full.
 2. Nobody is left waiting forever.
@@ -24,9 +19,27 @@
 5. When the dispatchers differ, I'm told, and I'm shown the first call that they differ on.
 6. A shrunken case still shows the disagreement when I replay it.
 7. If I remove any one passenger from a shrunken case, the disagreement disappears.
+8. The new dispatcher never sends a car for a trip that it doesn't serve.
+9. No generated or shrunken case has a passenger whom no car serves.
 
 ## Other rules
-- Every run starts with all cars at floor 0. A car with nothing to do stays where it is.
+- Only the assignment is compared: which car, or that the call is held. A different cost isn't a
+  disagreement if the same car is sent.
+- Any disagreement counts while a case is shrunk, so with two bugs in play, the short case may show
+  the other one.
+- A car is full when its riders and the people it has been sent for fill its own seats.
+- A cost takes a car to its furthest stop, even if that's for somebody who is still waiting behind
+  it, so a nearer car can lose. It counts the floors that the car passes, served or not.
+- The old simulator has no limit in real time.
+- A built-in building's cars start at floor 0 and serve every floor. A described building's start
+  and serve where it says. Every shaft runs the building's whole height.
+- A car serves a trip if it serves both floors. Nobody changes cars, so a case file with a passenger
+  whom no car serves is refused.
+- A call is held while every car that serves it is full, and later calls wait behind it even if
+  their own cars are free. It's tried again, with another timeline entry, whenever anybody gets off
+  any car.
+- "With a car full" counts only the cars that serve the call.
+- A car with nothing to do stays where it is.
 - Calls come on whole seconds, and those in the same second are answered in the order listed.
 - A car that has been sent is never swapped for another.
 - A passenger is overdue by the time since their car was sent. Time in the queue doesn't count, so a
@@ -34,11 +47,17 @@
 - A moving car's floor is the next one that it can still stop at.
 - Doors stay open for the building's door time after the last person steps through them.
 - `--runs` tries seeds upward from `--seed`, and stops at the first disagreement.
-- `--save` writes only when there's a disagreement, and replaces any file of that name. `shrink`
-  refuses to save over its own input.
+- `--save` writes only when there's a disagreement, and replaces any file of that name. Saving
+  over `shrink`'s input or the `--building-file` is refused before anything is run.
 - If the case can't be saved, its story isn't told, and the exit code is 2.
 - A case file names its building before its passengers. They may be in any order of time, up to
   second 10^15, and `#` starts a comment.
+- A description ends at the first passenger, and what it lacks is reported there, or at the end of
+  the file. A `fault` line may come anywhere.
+- A figure has no sign, and a point in it needs a digit on each side. Trailing zeros count as
+  decimals. Floors served have no spaces among them.
+- Capitals matter in a building's name, so `Office` isn't built in.
+- Shrinking leaves the building as it is. A saved case has its whole description, without comments.
 - People are named in the order that they call, so names change when a case is shrunk.
 - A shrunken case has no passenger to spare, but it may not be the smallest case there is.
 - If a disagreement doesn't come back when the same passengers are run again, no case is told or
