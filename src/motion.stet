@@ -1,6 +1,6 @@
 // Moves cars by the Rust motion model, and checks every step that it takes.
 import ./building { Building, Floor }
-import ./motion_model { Motion, MotionModel }
+import ./motion_model { Drive, Motion, MotionModel }
 
 pub table Hazard | message: Str {
   left_shaft     | "left its shaft"
@@ -14,7 +14,8 @@ pub fn advance(building: Building, before: Motion, floor: Floor) -> Motion {
   // An unsafe step is never returned.
   claim if succeeds { is_safe_step(building, before, result) }
 
-  after = MotionModel.step(building, before, building.height_of(floor))
+  drive = Drive { max_speed: building.max_speed, acceleration: building.acceleration }
+  after = MotionModel.step(drive, before, building.height_of(floor))
   check_step(building, before, after)
   after
 }

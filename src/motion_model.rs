@@ -2,10 +2,10 @@
 
 mod stet;
 use legacy::motion;
-use stet::{Building, Motion};
+use stet::{Drive, Motion};
 
-pub fn step(building: &Building, before: &Motion, target: i64) -> Motion {
-    let drive = motion::Drive { max_speed: building.max_speed, acceleration: building.acceleration };
+pub fn step(drive: &Drive, before: &Motion, target: i64) -> Motion {
+    let drive = motion::Drive { max_speed: drive.max_speed, acceleration: drive.acceleration };
     let &Motion { height, speed, must_brake } = before;
     let after = drive.step(motion::Motion { height, speed, must_brake }, target);
     Motion { height: after.height, speed: after.speed, must_brake: after.must_brake }

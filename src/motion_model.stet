@@ -1,5 +1,7 @@
 // The old simulator's motion model, in Rust. Call it through motion.stet, which checks its answers.
-import ./building { Building }
+
+// All that the model needs of a building. It's copied to the Rust at every step, so keep it small.
+pub data Drive { max_speed: Int, acceleration: Int }
 
 pub data Motion {
   height: Int = 0,
@@ -9,5 +11,5 @@ pub data Motion {
 
 pub port MotionModel {
   // Moves a car toward the target height for one tick.
-  step(building: Building, motion: Motion, target: Int) readonly -> Motion
+  step(drive: Drive, motion: Motion, target: Int) readonly -> Motion
 }

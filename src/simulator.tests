@@ -1,5 +1,6 @@
 import ./building { Floor, Site }
 import ./helpers { World, expect_everybody_served, passengers_of }
+import ./motion_model { Drive }
 
 const one_seat = Building {
   top_floor: 5,
@@ -56,7 +57,7 @@ test "everybody arrives, and no car is overloaded" (world: World) {
 type StuckDrive {}
 
 StuckDrive is MotionModel {
-  fn step(self, _building: Building, motion: Motion, _target: Int) -> Motion { motion }
+  fn step(self, _drive: Drive, motion: Motion, _target: Int) -> Motion { motion }
 }
 
 test "a car that never gets there stops the run" with MotionModel = StuckDrive {} {
