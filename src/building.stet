@@ -8,6 +8,7 @@ pub type Floor = Int where 0 <= it < 64
 type Positive = Int where 1 <= it <= 10_000
 
 pub data Building {
+  name: Text,
   top_floor: Floor,
   cars: Positive,
   capacity: Positive,
@@ -15,6 +16,7 @@ pub data Building {
   max_speed: Positive,     // per tick, so 250 is 2.5 m/s
   acceleration: Positive,  // the most that the speed changes in a tick, so 10 is 1 m/s²
   door_ticks: Positive,    // how long the doors stay open after the last person steps through
+  rush: Positive,          // how many people call each minute in a rush hour
 } where top_floor >= 1 and cars <= 26  // Cars are named by letter.
 
 pub fn Building.height_of(self, floor: Floor) -> Int { floor * @floor_height }
@@ -31,8 +33,8 @@ pub fn longest_journey(building: Building) -> Int {
   3 * (building.top_floor + 1) * (flight + stop)
 }
 
-// `rush` is how many people call each minute in a rush hour. It's a little less than the cars can
-// carry, so they often fill, but the queue doesn't grow without end.
+// The built-in buildings. Each one's rush is a little less than its cars can carry, so they often
+// fill, but the queue doesn't grow without end.
 pub table Site | top_floor: Floor | cars: Positive | capacity: Positive | floor_height: Positive
     | max_speed: Positive | acceleration: Positive | door_ticks: Positive | rush: Positive {
   flats    | 5  | 2 | 4  | 2800 | 100 | 6  | 40 | 8
@@ -43,11 +45,13 @@ pub table Site | top_floor: Floor | cars: Positive | capacity: Positive | floor_
 
 pub fn Site.building(self) -> Building {
   // The simulators get the building that the story and the case file speak of.
+  claim result.name == @name and result.rush == @rush
   claim result.top_floor == @top_floor and result.cars == @cars and result.capacity == @capacity
   claim result.floor_height == @floor_height and result.door_ticks == @door_ticks
   claim result.max_speed == @max_speed and result.acceleration == @acceleration
 
   Building {
+    name: @name,
     top_floor: @top_floor,
     cars: @cars,
     capacity: @capacity,
@@ -55,5 +59,6 @@ pub fn Site.building(self) -> Building {
     max_speed: @max_speed,
     acceleration: @acceleration,
     door_ticks: @door_ticks,
+    rush: @rush,
   }
 }

@@ -1,5 +1,5 @@
 // A scenario as text, with a line for each passenger so that one is easy to remove by hand.
-import ./building { Site }
+import ./building { Building, Site }
 import ./old_simulator { Fault }
 import ./passenger { Passenger, Trip }
 import ./scenario { Scenario }
@@ -20,7 +20,7 @@ pub data BadLine { number: Int, problem: Problem }
 pub fn format(scenario: Scenario) -> Text {
   claim parse(result) == scenario
 
-  var text = "building {scenario.site.name}\n"
+  var text = "building {scenario.building.name}\n"
   if scenario.fault is some(fault) { text.add("fault {fault.spelling()}\n") }
   text.add("# second, from floor, to floor\n")
   for Passenger { second, trip } in scenario.passengers {
@@ -41,34 +41,39 @@ pub fn parse(text: Str) -> Scenario {
     draft.add(content.words().list()) catch problem { fail BadLine { number: index + 1, problem } }
   }
 
-  site = draft.site else fail BadLine { number: lines.size + 1, problem: :no_building }
-  Scenario { site, fault: draft.fault, passengers: draft.passengers.sorted_by(one => one.second) }
+  building = draft.building else fail BadLine { number: lines.size + 1, problem: :no_building }
+  Scenario {
+    building,
+    fault: draft.fault,
+    passengers: draft.passengers.sorted_by(one => one.second),
+  }
 }
 
-type Draft { site: Site? = none, fault: Fault? = none, passengers: List<Passenger> = [] }
+type Draft { building: Building? = none, fault: Fault? = none, passengers: List<Passenger> = [] }
 
 fn Draft.add(edit self, words: [Str]) {
   match words {
     [] => {}
     ["building", name] => {
-      if @site is not none { fail Problem.repeated }
-      @site = Site.from_name(name) else fail Problem.bad_building
+      if @building is not none { fail Problem.repeated }
+      site = Site.from_name(name) else fail Problem.bad_building
+      @building = site.building()
     }
     ["fault", name] => {
       if @fault is not none { fail Problem.repeated }
       @fault = Fault.all.first_where(fault => fault.spelling() == name) else fail Problem.bad_fault
     }
-    else => @passengers.push(parse_passenger(@site else fail Problem.no_building, words))
+    else => @passengers.push(parse_passenger(@building else fail Problem.no_building, words))
   }
 }
 
-fn parse_passenger(site: Site, words: [Str]) -> Passenger {
+fn parse_passenger(building: Building, words: [Str]) -> Passenger {
   [second_word, from_word, to_word] = words else fail Problem.bad_passenger
   if not words.all(word => word.bytes.all(byte => byte.is_digit())) { fail Problem.bad_passenger }
 
   second = parse_up_to(second_word, last_second) else fail Problem.bad_second
-  from = parse_up_to(from_word, site.top_floor) else fail Problem.bad_floor
-  to = parse_up_to(to_word, site.top_floor) else fail Problem.bad_floor
+  from = parse_up_to(from_word, building.top_floor) else fail Problem.bad_floor
+  to = parse_up_to(to_word, building.top_floor) else fail Problem.bad_floor
   if from == to { fail Problem.going_nowhere }
   Passenger { second, trip: Trip { from, to } }
 }

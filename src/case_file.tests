@@ -1,20 +1,23 @@
 import ./helpers { World, passengers_of }
 
 test "what's saved reads back the same" (world: World, fault: Fault?) {
-  scenario = Scenario { site: :office, fault, passengers: world.passengers() }
+  scenario = Scenario { building: Site.office.building(), fault, passengers: world.passengers() }
   expect parse(format(scenario)) == scenario
 }
 
 test "the last second and the top floor of every building read back the same" {
   site = each(Site.all)
   passengers = passengers_of([(0, site.top_floor, 0), (last_second, 0, site.top_floor)])
-  scenario = Scenario { site, fault: each(Fault.all), passengers }
+  scenario = Scenario { building: site.building(), fault: each(Fault.all), passengers }
   expect parse(format(scenario)) == scenario
 }
 
 test "a case is written with a line for each passenger" {
-  expect format(Scenario { site: :flats, fault: :last_tie, passengers: passengers_of([(3, 0, 5)]) })
-    == "building flats\nfault last-tie\n# second, from floor, to floor\n3 0 5\n"
+  expect format(Scenario {
+    building: Site.flats.building(),
+    fault: :last_tie,
+    passengers: passengers_of([(3, 0, 5)]),
+  }) == "building flats\nfault last-tie\n# second, from floor, to floor\n3 0 5\n"
 }
 
 test "a file written by hand may have comments, loose spacing and calls out of order" {

@@ -27,15 +27,13 @@ pub fn compare(scenario: Scenario) -> Comparison {
   // Each log is from its own simulator, run on this scenario.
   claim if succeeds {
     any simulator.run(building, passengers) returned log {
-      building == scenario.site.building()
-        and passengers == scenario.passengers
-        and log == result.new_log
+      building == scenario.building and passengers == scenario.passengers and log == result.new_log
     }
   }
 
   claim if succeeds {
     any old_simulator.run(building, passengers, fault) returned log {
-      building == scenario.site.building()
+      building == scenario.building
         and passengers == scenario.passengers
         and fault == scenario.fault
         and log == result.old_log
@@ -47,7 +45,7 @@ pub fn compare(scenario: Scenario) -> Comparison {
     is_verdict(result.old_log, result.new_log, result.disagreement)
   }
 
-  building = scenario.site.building()
+  building = scenario.building
 
   // The new run goes first since it checks the motion model, which the old one trusts to arrive.
   new_log = simulator.run(building, scenario.passengers)
@@ -128,7 +126,7 @@ pub data Unrepeatable {}
 // Returns a small scenario that still has a disagreement, given one that has this one.
 pub fn smallest_case(scenario: Scenario, found: Disagreement) -> Case {
   claim if succeeds {
-    result.scenario.site == scenario.site and result.scenario.fault == scenario.fault
+    result.scenario.building == scenario.building and result.scenario.fault == scenario.fault
   }
 
   claim if succeeds { was_compared(result.scenario, result.runs, result.found) }
@@ -156,7 +154,7 @@ fn shrunken(scenario: Scenario) -> Scenario? {
   }
 
   claim if succeeds and result is some(small) {
-    small.site == scenario.site
+    small.building == scenario.building
       and small.fault == scenario.fault
       and was_tried(small, small.passengers, true)
       and needs_everybody(small)
@@ -164,12 +162,12 @@ fn shrunken(scenario: Scenario) -> Scenario? {
 
   claim if succeeds { compare never failed }
 
-  Scenario { site, fault, .. } = scenario
+  Scenario { building, fault, .. } = scenario
   passengers = try shrink.shrink(scenario.passengers, candidate => {
-    compare(Scenario { site, fault, passengers: candidate }).disagreement is not none
+    compare(Scenario { building, fault, passengers: candidate }).disagreement is not none
   })
 
-  Scenario { site, fault, passengers }
+  Scenario { building, fault, passengers }
 }
 
 // Both simulators ran this scenario, and gave these logs and this disagreement.
@@ -188,7 +186,7 @@ pub spec fn needs_everybody(scenario: Scenario) -> Bool {
 // Both simulators ran these passengers, with the scenario's building and fault.
 spec fn was_tried(scenario: Scenario, passengers: [Passenger], disagreed: Bool) -> Bool {
   any compare(tried) returned runs {
-    tried.site == scenario.site
+    tried.building == scenario.building
       and tried.fault == scenario.fault
       and tried.passengers == passengers
       and (runs.disagreement is not none) == disagreed

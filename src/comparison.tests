@@ -30,7 +30,12 @@ test "a difference between the simulators isn't blamed on a dispatcher" {
 }
 
 test "a tie is broken differently only when the fault is on" {
-  sound = Scenario { site: :office, fault: none, passengers: passengers_of([(3, 0, 5)]) }
+  sound = Scenario {
+    building: Site.office.building(),
+    fault: none,
+    passengers: passengers_of([(3, 0, 5)]),
+  }
+
   expect compare(sound).disagreement is none
 
   found = compare(Scenario { ..sound, fault: :last_tie }).disagreement else panic("they agreed")
@@ -39,15 +44,15 @@ test "a tie is broken differently only when the fault is on" {
 }
 
 test "every fault is caught at lunchtime in the tower" {
-  passengers = traffic.generate(Site.tower, :lunch, 300, 1)
-  expect compare(Scenario { site: :tower, fault: each(Fault.all), passengers }).disagreement
-    is not none
+  building = Site.tower.building()
+  passengers = traffic.generate(building, :lunch, 300, 1)
+  expect compare(Scenario { building, fault: each(Fault.all), passengers }).disagreement is not none
 }
 
 // Shrinks the scenario, and checks the result by running both real simulators again.
 fn checked_smallest_case(scenario: Scenario) -> Scenario? {
   small = smallest_case(scenario, try compare(scenario).disagreement).scenario
-  expect small.site == scenario.site and small.fault == scenario.fault
+  expect small.building == scenario.building and small.fault == scenario.fault
   expect compare(small).disagreement is not none
   for index in 0..small.passengers.size {
     var passengers = copy small.passengers
@@ -62,8 +67,9 @@ test "each fault shrinks to a short case that needs all of its passengers" {
   set_time_limit(120s)
   fault = each(Fault.all)
   site: Site = if fault is :short_mask { :tower } else { :flats }
-  passengers = traffic.generate(site, :morning, 100, 1)
-  small = checked_smallest_case(Scenario { site, fault, passengers }) else panic("they agreed")
+  building = site.building()
+  passengers = traffic.generate(building, :morning, 100, 1)
+  small = checked_smallest_case(Scenario { building, fault, passengers }) else panic("they agreed")
   expect small.passengers.size <= 9
 }
 
@@ -72,7 +78,11 @@ test "any disagreement shrinks to a case that needs all of its passengers" (
   fault: Fault,
 ) {
   set_time_limit(120s)
-  _ = checked_smallest_case(Scenario { site: :hospital, fault, passengers: world.passengers() })
+  _ = checked_smallest_case(Scenario {
+    building: Site.hospital.building(),
+    fault,
+    passengers: world.passengers(),
+  })
 }
 
 // An old simulator that only breaks a tie wrongly if somebody else is going to call.
@@ -94,6 +104,7 @@ LooksAhead is OldSimulator {
 
 test "a later passenger is kept if the disagreement needs them" with OldSimulator = LooksAhead {} {
   passengers = passengers_of([(0, 0, 5), (60, 3, 1), (90, 2, 4)])
-  small = checked_smallest_case(Scenario { site: :flats, fault: none, passengers })
+  small =
+    checked_smallest_case(Scenario { building: Site.flats.building(), fault: none, passengers })
   expect small?.passengers == passengers_of([(0, 0, 1), (0, 0, 1)])
 }

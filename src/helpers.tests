@@ -28,7 +28,17 @@ type Calls = List<(Gap, u8, u8)> where it.size <= 24
 
 pub fn World.building(self) -> Building {
   World { top_floor, cars, capacity, max_speed, acceleration, door_ticks, .. } = self
-  Building { top_floor, cars, capacity, floor_height: 2500, max_speed, acceleration, door_ticks }
+  Building {
+    name: "small",
+    top_floor,
+    cars,
+    capacity,
+    floor_height: 2500,
+    max_speed,
+    acceleration,
+    door_ticks,
+    rush: 30,
+  }
 }
 
 pub fn World.passengers(self) -> List<Passenger> {

@@ -108,11 +108,12 @@ fn run(command: Command) -> Outcome {
 
 fn compare_traffic(options: Compare) -> Outcome {
   Compare { building: site, traffic: pattern, fault, .. } = options
+  building = site.building()
   for offset in 0..options.runs {
     seed = Int(options.seed) + offset
-    passengers = traffic.generate(site, pattern, options.passengers, seed)
-    scenario = Scenario { site, fault, passengers }
-    label = "{site.name}, {pattern.name}, seed {seed}"
+    passengers = traffic.generate(building, pattern, options.passengers, seed)
+    scenario = Scenario { building, fault, passengers }
+    label = "{building.name}, {pattern.name}, seed {seed}"
     found = compare_and_say(label, scenario).disagreement else continue
     shrink_and_tell(label, scenario, found, options.save?.path())
     return :disagreed

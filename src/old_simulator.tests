@@ -12,9 +12,8 @@ test "old and new agree in any small building" (world: World) {
 }
 
 test "old and new agree on every pattern in every building, and everybody arrives" {
-  site = each(Site.all)
-  building = site.building()
-  passengers = traffic.generate(site, each(Pattern.all), 60, 1)
+  building = each(Site.all).building()
+  passengers = traffic.generate(building, each(Pattern.all), 60, 1)
   log = simulator.run(building, passengers)
   expect run(building, passengers, none) == log
   expect_everybody_served(building, passengers, log)
@@ -22,7 +21,7 @@ test "old and new agree on every pattern in every building, and everybody arrive
 
 test "old and new agree in a crowd that has both kinds of tie, and fills every car" {
   building = Site.office.building()
-  passengers = traffic.generate(:office, :crowds, 200, 1)
+  passengers = traffic.generate(building, :crowds, 200, 1)
   log = simulator.run(building, passengers)
   expect run(building, passengers, none) == log
 
@@ -45,7 +44,7 @@ test "old and new agree in a crowd that has both kinds of tie, and fills every c
 
 test "each fault changes the old simulator's run" {
   building = Site.tower.building()
-  passengers = traffic.generate(:tower, :lunch, 300, 1)
+  passengers = traffic.generate(building, :lunch, 300, 1)
   expect run(building, passengers, each(Fault.all)) != run(building, passengers, none)
 }
 

@@ -3,6 +3,7 @@ import ./helpers { World, expect_everybody_served, passengers_of }
 import ./motion_model { Drive }
 
 const one_seat = Building {
+  name: "one-seat",
   top_floor: 5,
   cars: 1,
   capacity: 1,
@@ -10,6 +11,7 @@ const one_seat = Building {
   max_speed: 100,
   acceleration: 10,
   door_ticks: 30,
+  rush: 1,
 }
 
 // Returns the tick, a verb and the passenger for each event.

@@ -21,9 +21,9 @@ pub fn tell(scenario: Scenario, runs: Comparison, found: Disagreement) -> Text {
 }
 
 fn setting(scenario: Scenario) -> Text {
-  site = scenario.site
-  var text = "Building: {site.name}, floors 0 to {site.top_floor}, "
-    + "{site.cars} cars for {site.capacity} people each, all starting at floor 0\n"
+  building = scenario.building
+  var text = "Building: {building.name}, floors 0 to {building.top_floor}, "
+    + "{building.cars} cars for {building.capacity} people each, all starting at floor 0\n"
   if scenario.fault is some(fault) {
     text.add("Fault in the old dispatcher: {fault.spelling()} ({fault.summary})\n")
   }
@@ -60,7 +60,7 @@ fn choice(scenario: Scenario, found: Disagreement) -> Text {
     rows.push([
       car_letter(index),
       whereabouts(car),
-      "{car.load} of {scenario.site.capacity}",
+      "{car.load} of {scenario.building.capacity}",
       if car.stops.is_empty() { "-" } else { car.stops.map(floor => "{floor}").join(", ") },
       price(found.old_answer.costs[index]),
       price(found.new_answer.costs[index]),

@@ -1,9 +1,9 @@
-import ./building { Floor }
+import ./building { Floor, Site }
 import ./helpers { passengers_of }
 import ./old_simulator { Fault }
 
 fn story_of(fault: Fault, trips: [(Size, Floor, Floor)]) -> Text {
-  scenario = Scenario { site: :flats, fault, passengers: passengers_of(trips) }
+  scenario = Scenario { building: Site.flats.building(), fault, passengers: passengers_of(trips) }
   runs = comparison.compare(scenario)
   tell(scenario, runs, runs.disagreement else panic("they agreed"))
 }
@@ -50,7 +50,7 @@ test "a passenger whom the old dispatcher strands is said to wait forever" {
 
 test "a car that the old one overprices isn't given as the only reason that it was sent" {
   passengers = passengers_of([(0, 0, 16), (0, 16, 17), (13, 16, 17)])
-  scenario = Scenario { site: :tower, fault: :short_mask, passengers }
+  scenario = Scenario { building: Site.tower.building(), fault: :short_mask, passengers }
   runs = comparison.compare(scenario)
   story = tell(scenario, runs, runs.disagreement else panic("they agreed"))
   expect story.contains("The old one sends car A, and the new one sends car B.")

@@ -1,6 +1,6 @@
 // Generates passengers. The same building, pattern and seed always give the same ones.
 import random
-import ./building { Floor, Site }
+import ./building { Building, Floor }
 import ./passenger { Passenger, Trip }
 
 // from_lobby and to_lobby are percentages of the trips, and the rest are between any two floors.
@@ -14,19 +14,19 @@ pub table Pattern | from_lobby: Int | to_lobby: Int | group: Int | load: Int {
   crowds          | 40              | 20            | 20         | 100
 }
 
-pub fn generate(site: Site, pattern: Pattern, count: Size, seed: Int) -> List<Passenger> {
+pub fn generate(building: Building, pattern: Pattern, count: Size, seed: Int) -> List<Passenger> {
   var rng = random.new(seed), passengers = List<Passenger>(), second = 0
   while passengers.size < count {
-    second += seconds_to_next_group(site, pattern, edit rng)
+    second += seconds_to_next_group(building, pattern, edit rng)
     kind = choose_kind(pattern, edit rng)
     from = match kind {
       :from_lobby => 0
-      :to_lobby => other_floor(site, 0, edit rng)
-      :anywhere => rng.between(0, site.top_floor)
+      :to_lobby => other_floor(building, 0, edit rng)
+      :anywhere => rng.between(0, building.top_floor)
     }
 
     for _ in 0..min(rng.between(1, pattern.group), count - passengers.size) {
-      to = if kind is :to_lobby { 0 } else { other_floor(site, from, edit rng) }
+      to = if kind is :to_lobby { 0 } else { other_floor(building, from, edit rng) }
       passengers.push(Passenger { second, trip: Trip { from, to } })
     }
   }
@@ -42,14 +42,14 @@ fn choose_kind(pattern: Pattern, edit rng: random.Rng) -> Kind {
   if percent < pattern.from_lobby + pattern.to_lobby { :to_lobby } else { :anywhere }
 }
 
-fn other_floor(site: Site, floor: Floor, edit rng: random.Rng) -> Floor {
-  (floor + rng.between(1, site.top_floor)) % (site.top_floor + 1)
+fn other_floor(building: Building, floor: Floor, edit rng: random.Rng) -> Floor {
+  (floor + rng.between(1, building.top_floor)) % (building.top_floor + 1)
 }
 
 // Groups come at random, so this draws between "a group comes" and "a second passes" at the odds
 // that give the pattern's load. It's all in integers, so that a seed repeats on any machine.
-fn seconds_to_next_group(site: Site, pattern: Pattern, edit rng: random.Rng) -> Int {
-  group_comes = site.rush * pattern.load * 2
+fn seconds_to_next_group(building: Building, pattern: Pattern, edit rng: random.Rng) -> Int {
+  group_comes = building.rush * pattern.load * 2
   second_passes = 100 * 60 * (1 + pattern.group)
   var seconds = 0
   while rng.below(group_comes + second_passes) >= group_comes { seconds += 1 }

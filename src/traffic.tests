@@ -1,6 +1,7 @@
+import ./building { Site }
 import ./passenger { is_runnable }
 
-const office = Site.office
+const office = Site.office.building()
 
 test "traffic has the size asked for, in order, on real floors" (
   site: Site,
@@ -8,7 +9,7 @@ test "traffic has the size asked for, in order, on real floors" (
   count: u8,
   seed: Int,
 ) {
-  passengers = generate(site, pattern, count, seed)
+  passengers = generate(site.building(), pattern, count, seed)
   expect passengers.size == count and is_runnable(site.building(), passengers)
 }
 
