@@ -7,29 +7,39 @@ pub type Floor = Int where 0 <= it < 64
 
 type Positive = Int where 1 <= it <= 10_000
 
+// What a building says about one of its cars.
+pub data CarPlan { seats: Positive, start: Floor }
+
+pub const max_cars = 26  // Cars are named by letter.
+
 pub data Building {
   name: Text,
   top_floor: Floor,
-  cars: Positive,
-  capacity: Positive,
+  cars: List<CarPlan>,
   floor_height: Positive,
   max_speed: Positive,     // per tick, so 250 is 2.5 m/s
   acceleration: Positive,  // the most that the speed changes in a tick, so 10 is 1 m/s²
   door_ticks: Positive,    // how long the doors stay open after the last person steps through
   rush: Positive,          // how many people call each minute in a rush hour
-} where top_floor >= 1 and cars <= 26  // Cars are named by letter.
+}
+  where top_floor >= 1
+    and 1 <= cars.size <= max_cars
+    and every car in cars { car.start <= top_floor }
 
 pub fn Building.height_of(self, floor: Floor) -> Int { floor * @floor_height }
 
 // The most ticks from sending a car until its passenger gets off. At worst the car goes up and down
 // the whole shaft to fetch them, and along it once more to deliver them. It stops at every floor,
-// and there its doors are held open once for people getting off, and again for each seat.
+// and there its doors are held open once for people getting off, and again for each seat
+// of the largest car.
 pub fn longest_journey(building: Building) -> Int {
   claim result > 0
 
   flight = building.floor_height.ceil_div(building.max_speed)
     + 2 * building.max_speed.ceil_div(building.acceleration)
-  stop = (building.capacity + 1) * (building.door_ticks + 1)
+  var seats = 1
+  for car in building.cars { seats = max(seats, car.seats) }
+  stop = (seats + 1) * (building.door_ticks + 1)
   3 * (building.top_floor + 1) * (flight + stop)
 }
 
@@ -46,15 +56,15 @@ pub table Site | top_floor: Floor | cars: Positive | capacity: Positive | floor_
 pub fn Site.building(self) -> Building {
   // The simulators get the building that the story and the case file speak of.
   claim result.name == @name and result.rush == @rush
-  claim result.top_floor == @top_floor and result.cars == @cars and result.capacity == @capacity
+  claim result.top_floor == @top_floor and result.cars.size == @cars
+  claim every car in result.cars { car.seats == @capacity and car.start == 0 }
   claim result.floor_height == @floor_height and result.door_ticks == @door_ticks
   claim result.max_speed == @max_speed and result.acceleration == @acceleration
 
   Building {
     name: @name,
     top_floor: @top_floor,
-    cars: @cars,
-    capacity: @capacity,
+    cars: List.filled(@cars, CarPlan { seats: @capacity, start: 0 }),
     floor_height: @floor_height,
     max_speed: @max_speed,
     acceleration: @acceleration,

@@ -1,6 +1,6 @@
 // Decides where one car goes next. It sweeps one way for as long as somebody needs it further on,
 // stops for those who are going its way, and then turns. Time and motion are the simulator's job.
-import ./building { Building, Floor }
+import ./building { Building, CarPlan, Floor }
 import ./dispatch { Status }
 import ./passenger { Direction, Trip }
 
@@ -38,15 +38,22 @@ fn Position.is_short_of(self, floor: Floor) -> Bool {
 
 pub type Car {
   pub readonly building: Building,
-  pub readonly position: Position = Position { floor: 0, heading: :up },
+  pub readonly plan: CarPlan,
+  pub readonly position: Position,
   pub readonly bookings: List<Booking> = [],
 }
   // No car is given more people than it holds, or sent to a floor that isn't there.
-  claim @bookings.size <= @building.capacity
+  claim @bookings.size <= @plan.seats
   claim @position.floor <= @building.top_floor
   claim every booking in @bookings { booking.trip.fits(@building) }
 
-pub fn Car.new(building: Building) -> Car { Car { building } }
+// One of the building's cars, empty and at its starting floor.
+pub fn Car.new(building: Building, index: Size) -> Car {
+  require index < building.cars.size
+
+  plan = building.cars[index]
+  Car { building, plan, position: Position { floor: plan.start, heading: :up } }
+}
 
 pub fn Car.status(self) -> Status {
   // The dispatcher is told where the car really is, and how many seats are taken.
@@ -101,7 +108,7 @@ pub fn Car.next_action(self) -> Action {
 pub fn Car.proceed(edit self) {
   proved require @next_action() is :move | :turn
   claim never panics
-  claim @bookings == old @bookings and @building == old @building
+  claim @bookings == old @bookings and @building == old @building and @plan == old @plan
   claim every booking in @bookings { steps_left(self, booking) < steps_left(old self, booking) }
 
   if @next_action() is :turn {
@@ -112,9 +119,9 @@ pub fn Car.proceed(edit self) {
 }
 
 pub fn Car.book(edit self, booking: Booking) {
-  proved require @bookings.size < @building.capacity
+  proved require @bookings.size < @plan.seats
   require booking.trip.fits(@building)
-  claim @bookings == old @bookings + [booking] and @building == old @building
+  claim @bookings == old @bookings + [booking] and @building == old @building and @plan == old @plan
   claim every other in old @bookings { steps_left(self, other) == steps_left(old self, other) }
 
   if @bookings.is_empty() {
@@ -128,7 +135,7 @@ pub fn Car.book(edit self, booking: Booking) {
 
 // Lets off the riders who are due here, and returns their bookings.
 pub fn Car.let_off(edit self) -> List<Booking> {
-  claim @position == old @position and @building == old @building
+  claim @position == old @position and @building == old @building and @plan == old @plan
   claim every booking in result { booking.is_aboard and booking.trip.to == @position.floor }
   claim every booking in old @bookings {
     if booking.is_aboard and steps_left(self, booking) == 0 {
@@ -151,7 +158,7 @@ pub fn Car.let_off(edit self) -> List<Booking> {
 
 // Lets on the people who are due here, and returns their bookings.
 pub fn Car.let_on(edit self) -> List<Booking> {
-  claim @position == old @position and @building == old @building
+  claim @position == old @position and @building == old @building and @plan == old @plan
   claim @bookings.size == (old @bookings).size
   claim every i, booking in old @bookings {
     @bookings[i]

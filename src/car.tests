@@ -2,7 +2,7 @@ import ./building { Site }
 import ./dispatch
 
 fn car_booked_for(trips: [(Floor, Floor)]) -> Car {
-  var car = Car.new(Site.office.building())
+  var car = Car.new(Site.office.building(), 0)
   for passenger, (from, to) in trips {
     car.book(Booking { passenger, trip: Trip { from, to }, booked_at: 0 })
   }
@@ -42,7 +42,8 @@ test "a car is priced as if it went on to a stop whose passenger is still behind
   car.book(Booking { passenger: 1, trip: Trip { from: 0, to: 4 }, booked_at: 0 })
 
   // From floor 1 it's charged for five floors, up to 4 and back to 2, and for its three stops.
-  expect dispatch.assign([car.status()], 8, Trip { from: 2, to: 0 }).costs == [2 * 5 + 5 * 3]
+  expect dispatch.assign([car.status()], [car.plan], Trip { from: 2, to: 0 }).costs
+    == [2 * 5 + 5 * 3]
 
   // It really turns at floor 2, one floor on.
   car.proceed()

@@ -1,7 +1,7 @@
 // The new dispatcher. README.md gives the policy.
 part proofs/dispatch
 
-import ./building { Floor }
+import ./building { CarPlan, Floor }
 import ./passenger { Direction, Trip }
 
 // What a dispatcher is told about a car.
@@ -17,35 +17,40 @@ pub data Answer {
   car: Size?,         // none holds the call
 }
 
-pub fn assign(cars: [Status], capacity: Int, trip: Trip) -> Answer {
+pub fn assign(cars: [Status], plans: [CarPlan], trip: Trip) -> Answer {
+  require cars.size == plans.size
+
   // A call is held only when every car is full, and a full car is never sent.
-  claim (result.car is none) == cars.all(car => car.load >= capacity)
-  claim if result.car is some(sent) { sent < cars.size and cars[sent].load < capacity }
-  claim if result.car is some(sent) { is_best(cars, capacity, trip, sent) }
+  claim (result.car is none) == every index, car in cars { car.load >= plans[index].seats }
+  claim if result.car is some(sent) { sent < cars.size and cars[sent].load < plans[sent].seats }
+  claim if result.car is some(sent) { is_best(cars, plans, trip, sent) }
 
   // Each car with room is given the policy's price, which is what a story shows.
   claim result.costs.size == cars.size and every index, car in cars {
     match result.costs[index] {
-      some(points) => car.load < capacity and points == price(car, trip)
-      none => car.load >= capacity
+      some(points) => car.load < plans[index].seats and points == price(car, trip)
+      none => car.load >= plans[index].seats
     }
   }
 
   var best: Size? = none
   for index, car in cars {
-    if car.load >= capacity { continue }
+    if car.load >= plans[index].seats { continue }
     if best is some(rival) and rank(cars[rival], trip) <= rank(car, trip) { continue }
     best = index
   }
 
-  costs: List<Int?> = cars.map(car => if car.load < capacity { cost(car, trip) } else { none })
+  costs: List<Int?> = List.filled_by(cars.size, index => {
+    if cars[index].load < plans[index].seats { cost(cars[index], trip) } else { none }
+  })
+
   Answer { costs, car: best }
 }
 
 // The cheapest car with room wins. A tie goes to the lighter load, and then to the first car.
-spec fn is_best(cars: [Status], capacity: Int, trip: Trip, sent: Int) -> Bool {
-  0 <= sent < cars.size and every index, other in cars {
-    if other.load < capacity {
+spec fn is_best(cars: [Status], plans: [CarPlan], trip: Trip, sent: Int) -> Bool {
+  0 <= sent < cars.size and cars.size == plans.size and every index, other in cars {
+    if other.load < plans[index].seats {
       (price(cars[sent], trip), cars[sent].load, sent) <= (price(other, trip), other.load, index)
     }
   }

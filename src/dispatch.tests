@@ -16,23 +16,35 @@ test floors_away {
   busy(4, :down, 2, [1, 9]), Trip { from: 5, to: 0 } => 15  // 3 + 8 + 4
 }
 
+fn eight_seaters(count: Size) -> List<CarPlan> {
+  List.filled(count, CarPlan { seats: 8, start: 0 })
+}
+
 const lobby_to_five = Trip { from: 0, to: 5 }
 
 test "a shared stop is cheaper than a new one" {
-  expect assign([idle(0), busy(0, :up, 1, [5])], 8, lobby_to_five)
+  expect assign([idle(0), busy(0, :up, 1, [5])], eight_seaters(2), lobby_to_five)
     == Answer { costs: [20, 15], car: 1 }
 }
 
 test "a tie goes to the lighter load, and then to the first car" {
-  expect assign([busy(0, :up, 1, [0, 3]), idle(0), idle(0)], 8, lobby_to_five)
+  expect assign([busy(0, :up, 1, [0, 3]), idle(0), idle(0)], eight_seaters(3), lobby_to_five)
     == Answer { costs: [20, 20, 20], car: 1 }
 }
 
 test "a full car is passed over, however near it is" {
-  expect assign([busy(0, :up, 8, [5]), idle(11)], 8, lobby_to_five)
+  expect assign([busy(0, :up, 8, [5]), idle(11)], eight_seaters(2), lobby_to_five)
     == Answer { costs: [none, 42], car: 1 }
 }
 
 test "a call is held when every car is full" {
-  expect assign([busy(0, :up, 8, [5])], 8, lobby_to_five) == Answer { costs: [none], car: none }
+  expect assign([busy(0, :up, 8, [5])], eight_seaters(1), lobby_to_five)
+    == Answer { costs: [none], car: none }
+}
+
+test "a car is full by its own seats" {
+  var plans = eight_seaters(2)
+  plans[0].seats = 2
+  expect assign([busy(0, :up, 2, [5]), busy(0, :up, 7, [5])], plans, lobby_to_five)
+    == Answer { costs: [none, 15], car: 1 }
 }

@@ -1,4 +1,4 @@
-import ./building { Building, Floor }
+import ./building { Building, CarPlan, Floor }
 import ./event { Event }
 import ./passenger { Passenger, Trip }
 
@@ -11,14 +11,16 @@ pub fn passengers_of(trips: [(Size, Floor, Floor)]) -> List<Passenger> {
 // so that ties and full cars are common.
 pub data World {
   top_floor: UpTo6,
-  cars: UpTo3,
-  capacity: UpTo3,
+  cars: Cars,
   max_speed: Speed,
   acceleration: Acceleration,
   door_ticks: UpTo6,
   calls: Calls,
 }
 
+pub data DrawnCar { seats: UpTo3, start: u8 }
+
+type Cars = List<DrawnCar> where 1 <= it.size <= 3
 type UpTo3 = Int where 1 <= it <= 3
 type UpTo6 = Int where 1 <= it <= 6
 type Speed = Int where 50 <= it <= 600
@@ -27,12 +29,11 @@ type Gap = Int where 0 <= it <= 4
 type Calls = List<(Gap, u8, u8)> where it.size <= 24
 
 pub fn World.building(self) -> Building {
-  World { top_floor, cars, capacity, max_speed, acceleration, door_ticks, .. } = self
+  World { top_floor, max_speed, acceleration, door_ticks, .. } = self
   Building {
     name: "small",
     top_floor,
-    cars,
-    capacity,
+    cars: @cars.map(car => CarPlan { seats: car.seats, start: Int(car.start) % (top_floor + 1) }),
     floor_height: 2500,
     max_speed,
     acceleration,
@@ -57,7 +58,7 @@ pub fn World.passengers(self) -> List<Passenger> {
 // order and never before they call, and no car ever has more riders than it holds.
 pub fn expect_everybody_served(building: Building, passengers: [Passenger], log: [Event]) {
   var stages = List.filled(passengers.size, 0), sent = List.filled(passengers.size, 0)
-  var riders = List.filled(building.cars, 0)
+  var riders = List.filled(building.cars.size, 0)
   for event in log {
     expect event.tick >= passengers[event.passenger].second * 10
     edit stage = stages[event.passenger]
@@ -68,7 +69,8 @@ pub fn expect_everybody_served(building: Building, passengers: [Passenger], log:
       }
       :boarded(car) => {
         riders[car] += 1
-        expect stage == 1 and car == sent[event.passenger] and riders[car] <= building.capacity
+        expect stage == 1 and car == sent[event.passenger]
+        expect riders[car] <= building.cars[car].seats
       }
       :arrived(car) => {
         riders[car] -= 1

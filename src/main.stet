@@ -112,7 +112,7 @@ fn compare_traffic(options: Compare) -> Outcome {
   for offset in 0..options.runs {
     seed = Int(options.seed) + offset
     passengers = traffic.generate(building, pattern, options.passengers, seed)
-    scenario = Scenario { building, fault, passengers }
+    scenario = Scenario { building: copy building, fault, passengers }
     label = "{building.name}, {pattern.name}, seed {seed}"
     found = compare_and_say(label, scenario).disagreement else continue
     shrink_and_tell(label, scenario, found, options.save?.path())

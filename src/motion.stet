@@ -39,6 +39,10 @@ pub spec fn is_safe_step(building: Building, before: Motion, after: Motion) -> B
     and -building.acceleration <= after.speed - before.speed <= building.acceleration
 }
 
+pub fn standing_at(building: Building, floor: Floor) -> Motion {
+  Motion { height: building.height_of(floor) }
+}
+
 pub fn is_standing_at(building: Building, motion: Motion, floor: Floor) -> Bool {
   motion.speed == 0 and motion.height == building.height_of(floor)
 }

@@ -2,10 +2,12 @@
 //! gathers the cars' steps into batches.
 
 mod stet;
-use legacy::dispatch::{self, Call, Dispatcher};
+use legacy::dispatch::{self, Call, Dispatcher, Duty};
 use legacy::motion::{Drive, Motion};
 use legacy::simulator;
-use stet::{Answer, Building, Direction, Event, Fault, Passenger, Status, Step, Stopped, What};
+use stet::{
+    Answer, Building, CarPlan, Direction, Event, Fault, Passenger, Status, Step, Stopped, What,
+};
 
 const TICKS_PER_SECOND: i64 = 10;
 const STEPS_PER_BATCH: usize = 1024;
@@ -18,12 +20,12 @@ pub fn run(
 ) -> Vec<Event> {
     let old_building = simulator::Building {
         floor_height: building.floor_height,
-        cars: building.cars as usize,
+        starting_floors: building.cars.iter().map(|car| car.start).collect(),
         door_ticks: building.door_ticks,
         drive: Drive { max_speed: building.max_speed, acceleration: building.acceleration },
     };
     let fault = fault.map(|fault| old_fault(fault, building));
-    let dispatcher = Dispatcher { capacity: building.capacity, fault };
+    let dispatcher = Dispatcher { duties: building.cars.iter().map(old_duty).collect(), fault };
     let passengers: Vec<_> = passengers.iter().map(old_passenger).collect();
 
     let mut steps = Vec::with_capacity(STEPS_PER_BATCH);
@@ -40,6 +42,10 @@ pub fn run(
     // Once `watch` has stopped the run, the call fails, and what's returned here is dropped.
     let log = outcome.and_then(|log| watch(&steps).map(|()| log)).unwrap_or_default();
     log.into_iter().map(new_event).collect()
+}
+
+fn old_duty(car: &CarPlan) -> Duty {
+    Duty { seats: car.seats }
 }
 
 fn old_fault(fault: Fault, building: &Building) -> dispatch::Fault {

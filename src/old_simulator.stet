@@ -51,20 +51,24 @@ pub fn run(building: Building, passengers: [Passenger], fault: Fault?) -> List<E
   claim OldSimulator.run called
   claim if succeeds { check_steps never failed and check_progress never failed }
   claim if succeeds {
-    result.all(event => event.fits(building.cars, passengers.size))
+    result.all(event => event.fits(building.cars.size, passengers.size))
   }
 
-  var cars = List.filled(building.cars, Motion {}), since_delivery = 0
+  var cars = starting_motions(building), since_delivery = 0
   log = OldSimulator.run(building, passengers, fault, steps => {
     check_steps(building, edit cars, steps)
     check_progress(building, edit since_delivery, steps)
   })
 
-  if not log.all(event => event.fits(building.cars, passengers.size)) {
+  if not log.all(event => event.fits(building.cars.size, passengers.size)) {
     panic("the old simulator only logs passengers and cars that exist")
   }
 
   log
+}
+
+fn starting_motions(building: Building) -> List<Motion> {
+  building.cars.map(car => motion.standing_at(building, car.start))
 }
 
 // `cars` has each car's last step, so that the next one can be judged against it.
@@ -109,10 +113,10 @@ fn check_progress(building: Building, edit since_delivery: Int, steps: [Step]) {
   // Steps that deliver nobody add up from batch to batch, and only so many are allowed.
   claim if succeeds and not steps.is_empty() and steps.all(step => not step.delivered) {
     since_delivery == old since_delivery + steps.size
-      and since_delivery <= building.cars * longest_journey(building)
+      and since_delivery <= building.cars.size * longest_journey(building)
   }
 
-  limit = building.cars * longest_journey(building)
+  limit = building.cars.size * longest_journey(building)
   for step in steps {
     since_delivery = if step.delivered { 0 } else { since_delivery + 1 }
     if since_delivery > limit { fail Stalled { tick: step.tick } }

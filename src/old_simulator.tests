@@ -53,7 +53,7 @@ test "the old simulator shows every step that its cars take" (world: World) {
   var shown = List<Step>()
   log = OldSimulator.run(building, passengers, none, steps => shown.extend(steps))
   expect shown.last()?.tick == log.last()?.tick
-  expect every at, step in shown { step.car == at % building.cars }
+  expect every at, step in shown { step.car == at % building.cars.size }
 
   var deliveries = List<(Size, Size)>()
   for event in log {
@@ -78,7 +78,7 @@ test "the real old simulator is stopped at its first step over a limit, in any b
   hops = each(0, 40)
   trips: List<(Size, Floor, Floor)> = List.filled_by(hops, hop => (20 * hop, hop % 2, 1 - hop % 2))
   passengers = passengers_of(trips + [(1000, 0, 11)])
-  var cars = List.filled(building.cars, Motion {})
+  var cars = starting_motions(building)
   expect OldSimulator.run(building, passengers, none, steps => {
     check_steps(slower, edit cars, steps)
   }) fails UnsafeStep { tick: 10_054, car: 0, hazard: :too_fast }
@@ -86,7 +86,7 @@ test "the real old simulator is stopped at its first step over a limit, in any b
 
 test "a step is judged against the same car's last one, even from an earlier batch" {
   building = Site.office.building()
-  var cars = List.filled(building.cars, Motion {})
+  var cars = starting_motions(building)
   check_steps(building, edit cars, [Step { tick: 0, car: 0, height: 10, speed: 10 }])
   expect check_steps(building, edit cars, [
     Step { tick: 1, car: 0, height: 30, speed: 20 },
@@ -115,14 +115,17 @@ Stalling is OldSimulator {
     passengers: [Passenger],
     fault: Fault?,
   ) -> OldSimulator.RunStep {
-    var shown = List.filled_by(building.cars, car => Step { tick: 0, car, height: 0, speed: 0 })
+    var shown = List.filled_by(building.cars.size, car => {
+      Step { tick: 0, car, height: building.height_of(building.cars[car].start), speed: 0 }
+    })
+
     _ = OldSimulator.run(
       building,
       passengers.first_items(@served),
       fault,
       steps => shown.extend(steps),
     )
-    @last_steps = shown.last_items(building.cars)
+    @last_steps = shown.last_items(building.cars.size)
     :watch(glue.Paused.made_up(), shown)
   }
 

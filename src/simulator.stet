@@ -15,7 +15,12 @@ pub type Incident =
   | unsafe_step(tick: Size, car: Size, hazard: Hazard)
   | overdue(tick: Size, car: Size, passenger: Size)
 
-type Elevator { index: Size, car: Car, motion: Motion = Motion {}, doors_shut_at: Int = 0 }
+type Elevator { index: Size, car: Car, motion: Motion, doors_shut_at: Int = 0 }
+
+fn Elevator.new(building: Building, index: Size) -> Elevator {
+  car = Car.new(building, index)
+  Elevator { index, motion: motion.standing_at(building, car.position.floor), car }
+}
 
 type Simulation {
   building: Building,
@@ -50,7 +55,7 @@ pub fn run(building: Building, passengers: [Passenger]) -> List<Event> {
   claim if succeeds { motion.advance never failed }
   claim never uses MotionModel except [motion.advance]
 
-  elevators = List.filled_by(building.cars, index => Elevator { index, car: Car.new(building) })
+  elevators = List.filled_by(building.cars.size, index => Elevator.new(building, index))
   var simulation = Simulation { building, elevators }
   loop {
     invariant simulation.building == building and is_sound(simulation, passengers)
@@ -153,12 +158,12 @@ fn Simulation.answer_next_call(edit self, passengers: [Passenger]) {
     and event.passenger == old @next_caller
     and event.what is :decided(cars, answer)
     and cars == (old @elevators).map(elevator => elevator.car.status())
-    and answer == dispatch.assign(cars, @building.capacity, passengers[event.passenger].trip)
+    and answer == dispatch.assign(cars, @building.cars, passengers[event.passenger].trip)
 
   passenger = @next_caller
   trip = passengers[passenger].trip
   cars = @elevators.map(elevator => elevator.car.status())
-  answer = dispatch.assign(cars, @building.capacity, trip)
+  answer = dispatch.assign(cars, @building.cars, trip)
   if answer.car is some(index) {
     @elevators[index].car.book(Booking { passenger, trip, booked_at: @tick })
     @next_caller += 1

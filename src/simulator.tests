@@ -1,12 +1,11 @@
-import ./building { Floor, Site }
+import ./building { CarPlan, Floor, Site }
 import ./helpers { World, expect_everybody_served, passengers_of }
 import ./motion_model { Drive }
 
 const one_seat = Building {
   name: "one-seat",
   top_floor: 5,
-  cars: 1,
-  capacity: 1,
+  cars: [CarPlan { seats: 1, start: 0 }],
   floor_height: 3000,
   max_speed: 100,
   acceleration: 10,
@@ -35,6 +34,12 @@ test "a ride takes 3 s of doors, 6 s for 6 m, and 1 s to speed up and brake" {
   expect outline(one_seat, [(0, 0, 2)]) == "0 sent 0, 0 on 0, 100 off 0"
 }
 
+test "a car sets off from its own starting floor" {
+  upstairs = Building { ..one_seat, cars: [CarPlan { ..one_seat.cars[0], start: 2 }] }
+  expect outline(upstairs, [(0, 2, 0)]) == "0 sent 0, 0 on 0, 100 off 0"
+  expect outline(upstairs, [(0, 4, 5)]).starts_with("0 sent 0, 70 on 0")
+}
+
 test "a held call is answered when a seat is free, before any later one" {
   expect outline(one_seat, [(0, 0, 2), (0, 2, 0), (1, 0, 2)])
     == "0 sent 0, 0 held 1, 0 on 0, 100 off 0, 101 sent 1, 101 held 2, 101 on 1, 201 off 1, "
@@ -42,7 +47,7 @@ test "a held call is answered when a seat is free, before any later one" {
 }
 
 test "a moving car stops for a new caller only if it can still brake in time" {
-  two_seats = Building { ..one_seat, capacity: 2 }
+  two_seats = Building { ..one_seat, cars: [CarPlan { ..one_seat.cars[0], seats: 2 }] }
   expect outline(two_seats, [(0, 0, 2), (5, 1, 2)]).contains("50 sent 1, 70 on 1")
   expect outline(two_seats, [(0, 0, 2), (7, 1, 2)]).contains("70 sent 1, 100 off 0")
 }

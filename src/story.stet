@@ -23,7 +23,7 @@ pub fn tell(scenario: Scenario, runs: Comparison, found: Disagreement) -> Text {
 fn setting(scenario: Scenario) -> Text {
   building = scenario.building
   var text = "Building: {building.name}, floors 0 to {building.top_floor}, "
-    + "{building.cars} cars for {building.capacity} people each, all starting at floor 0\n"
+    + "{building.cars.size} cars for {building.cars[0].seats} people each, all starting at floor 0\n"
   if scenario.fault is some(fault) {
     text.add("Fault in the old dispatcher: {fault.spelling()} ({fault.summary})\n")
   }
@@ -60,7 +60,7 @@ fn choice(scenario: Scenario, found: Disagreement) -> Text {
     rows.push([
       car_letter(index),
       whereabouts(car),
-      "{car.load} of {scenario.building.capacity}",
+      "{car.load} of {scenario.building.cars[index].seats}",
       if car.stops.is_empty() { "-" } else { car.stops.map(floor => "{floor}").join(", ") },
       price(found.old_answer.costs[index]),
       price(found.new_answer.costs[index]),

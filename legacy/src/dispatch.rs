@@ -57,15 +57,23 @@ pub enum Fault {
     Deaf { floor: i64 },
 }
 
+/// What a car may be asked to do.
+#[derive(Clone, Copy, Debug)]
+pub struct Duty {
+    pub seats: i64,
+}
+
 pub struct Dispatcher {
-    pub capacity: i64,
+    /// One for each car.
+    pub duties: Vec<Duty>,
     pub fault: Option<Fault>,
 }
 
 impl Dispatcher {
     /// The cheapest car with room wins. A tie goes to the lighter load, and then to the first car.
     pub fn assign(&self, cars: &[Status], call: Call) -> Answer {
-        let costs: Vec<_> = cars.iter().map(|car| self.cost(car, call)).collect();
+        let costs: Vec<_> =
+            cars.iter().enumerate().map(|(i, car)| self.cost(car, self.duties[i], call)).collect();
         let mut best: Option<(usize, (i64, i64))> = None;
         for (index, cost) in costs.iter().enumerate() {
             let Some(cost) = *cost else { continue };
@@ -82,8 +90,8 @@ impl Dispatcher {
         self.fault == Some(fault)
     }
 
-    fn cost(&self, car: &Status, call: Call) -> Option<i64> {
-        let seats = self.capacity + i64::from(self.has(Fault::Overfill));
+    fn cost(&self, car: &Status, duty: Duty, call: Call) -> Option<i64> {
+        let seats = duty.seats + i64::from(self.has(Fault::Overfill));
         if car.load >= seats || self.has(Fault::Deaf { floor: call.from }) {
             return None;
         }
@@ -124,7 +132,9 @@ fn walk(car: &Status, call: Call) -> i64 {
 mod tests {
     use super::*;
 
-    const DISPATCHER: Dispatcher = Dispatcher { capacity: 2, fault: None };
+    fn dispatcher() -> Dispatcher {
+        Dispatcher { duties: vec![Duty { seats: 2 }; 3], fault: None }
+    }
 
     fn car(floor: i64, heading: i64, load: i64, stops: &[i64]) -> Status {
         Status { floor, heading, load, stops: stops.iter().map(|&floor| bit(floor)).sum() }
@@ -141,14 +151,14 @@ mod tests {
     #[test]
     fn a_shared_stop_is_cheaper_than_a_new_one() {
         let cars = [car(0, UP, 0, &[]), car(0, UP, 1, &[5])];
-        let answer = DISPATCHER.assign(&cars, Call { from: 0, to: 5 });
+        let answer = dispatcher().assign(&cars, Call { from: 0, to: 5 });
         assert_eq!((answer.costs, answer.car), (vec![Some(20), Some(15)], Some(1)));
     }
 
     #[test]
     fn a_tie_goes_to_the_lighter_load_and_then_the_first_car() {
         let cars = [car(0, UP, 1, &[0, 3]), car(0, UP, 0, &[]), car(0, UP, 0, &[])];
-        let answer = DISPATCHER.assign(&cars, Call { from: 0, to: 5 });
+        let answer = dispatcher().assign(&cars, Call { from: 0, to: 5 });
         assert_eq!((answer.costs, answer.car), (vec![Some(20); 3], Some(1)));
     }
 
@@ -165,14 +175,22 @@ mod tests {
         ];
         for (fault, cars, right, wrong) in cases {
             let call = Call { from: 0, to: 5 };
-            let faulty = Dispatcher { fault: Some(fault), ..DISPATCHER };
-            assert_eq!(DISPATCHER.assign(&cars, call).car, right, "{fault:?}");
+            let faulty = Dispatcher { fault: Some(fault), ..dispatcher() };
+            assert_eq!(dispatcher().assign(&cars, call).car, right, "{fault:?}");
             assert_eq!(faulty.assign(&cars, call).car, wrong, "{fault:?}");
         }
     }
 
     #[test]
+    fn each_car_has_its_own_seats() {
+        let mut mixed = dispatcher();
+        mixed.duties[1].seats = 3;
+        let answer = mixed.assign(&[car(0, UP, 2, &[5]); 2], Call { from: 0, to: 5 });
+        assert_eq!(answer.costs, [None, Some(15)]);
+    }
+
+    #[test]
     fn a_call_is_held_when_every_car_is_full() {
-        assert_eq!(DISPATCHER.assign(&[car(0, UP, 2, &[5])], Call { from: 0, to: 5 }).car, None);
+        assert_eq!(dispatcher().assign(&[car(0, UP, 2, &[5])], Call { from: 0, to: 5 }).car, None);
     }
 }

@@ -5,7 +5,8 @@ use crate::motion::{Drive, Motion};
 
 pub struct Building {
     pub floor_height: i64,
-    pub cars: usize,
+    /// One for each car.
+    pub starting_floors: Vec<i64>,
     /// How long the doors stay open after the last person has stepped through them.
     pub door_ticks: i64,
     pub drive: Drive,
@@ -58,6 +59,11 @@ struct Car {
 }
 
 impl Car {
+    fn new(building: &Building, floor: i64) -> Car {
+        let motion = Motion { height: floor * building.floor_height, ..Motion::default() };
+        Car { floor, heading: UP, motion, ..Car::default() }
+    }
+
     fn status(&self) -> Status {
         let stops = self.jobs.iter().fold(0, |s, job| s | bit(job.next_floor()) | bit(job.call.to));
         Status { floor: self.floor, heading: self.heading, load: self.jobs.len() as i64, stops }
@@ -128,7 +134,8 @@ pub fn run<E>(
     passengers: &[Passenger],
     mut watch: impl FnMut(i64, usize, Motion, bool) -> Result<(), E>,
 ) -> Result<Vec<Event>, E> {
-    let mut cars = vec![Car { heading: UP, ..Car::default() }; building.cars];
+    let mut cars: Vec<_> =
+        building.starting_floors.iter().map(|&floor| Car::new(building, floor)).collect();
     let mut log = Vec::new();
     let (mut tick, mut next, mut held) = (0, 0, false);
     loop {
@@ -167,11 +174,13 @@ pub fn run<E>(
 #[cfg(test)]
 mod tests {
     use super::*;
+    use crate::dispatch::Duty;
 
     /// Runs (tick, from, to) trips in one car, and returns a line for each event.
-    fn story(capacity: i64, trips: &[(i64, i64, i64)]) -> Vec<String> {
+    fn story(seats: i64, trips: &[(i64, i64, i64)]) -> Vec<String> {
         let drive = Drive { max_speed: 100, acceleration: 10 };
-        let building = Building { floor_height: 3000, cars: 1, door_ticks: 30, drive };
+        let building =
+            Building { floor_height: 3000, starting_floors: vec![0], door_ticks: 30, drive };
         let passengers: Vec<_> = trips
             .iter()
             .map(|&(tick, from, to)| Passenger { tick, call: Call { from, to } })
@@ -185,13 +194,9 @@ mod tests {
             };
             format!("{} {verb} {}", event.tick, event.passenger)
         };
-        run(&building, &Dispatcher { capacity, fault: None }, &passengers, |_, _, _, _| {
-            Ok::<_, ()>(())
-        })
-        .unwrap()
-        .iter()
-        .map(line)
-        .collect()
+        let dispatcher = Dispatcher { duties: vec![Duty { seats }], fault: None };
+        let log = run(&building, &dispatcher, &passengers, |_, _, _, _| Ok::<_, ()>(()));
+        log.unwrap().iter().map(line).collect()
     }
 
     #[test]

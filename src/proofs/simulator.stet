@@ -8,11 +8,12 @@ spec fn is_sound(simulation: Simulation, passengers: [Passenger]) -> Bool {
 // The log and the cars tell the same story about every passenger.
 spec fn is_consistent(simulation: Simulation, passengers: [Passenger]) -> Bool {
   Simulation { building, elevators, next_caller, log, .. } = simulation
-  elevators.size == building.cars
+  elevators.size == building.cars.size
     and next_caller <= passengers.size
     and (every index, elevator in elevators {
       elevator.index == index
         and elevator.car.building == building
+        and elevator.car.plan == building.cars[index]
         and matches_log(elevator.car.bookings, index, log)
         and (not simulation.is_holding or not elevator.car.bookings.is_empty())
         and every booking in elevator.car.bookings {
@@ -22,7 +23,7 @@ spec fn is_consistent(simulation: Simulation, passengers: [Passenger]) -> Bool {
     and every passenger: Size {
       so_far = journey(log, passenger)
       if passenger < next_caller {
-        so_far.stage is :sent_for | :aboard | :delivered and 0 <= so_far.car < building.cars
+        so_far.stage is :sent_for | :aboard | :delivered and 0 <= so_far.car < building.cars.size
       } else {
         so_far.stage is :calling
       }
@@ -93,6 +94,7 @@ spec fn advances_only(car: Int, tick: Int, before: [Event], after: [Event]) -> B
 spec fn is_step(was: Elevator, now: Elevator, tick: Int, before: [Event], after: [Event]) -> Bool {
   now.index == was.index
     and now.car.building == was.car.building
+    and now.car.plan == was.car.plan
     and matches_log(now.car.bookings, now.index, after)
     and advances_only(now.index, tick, before, after)
     and every booking in now.car.bookings {
