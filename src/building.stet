@@ -8,7 +8,14 @@ pub type Floor = Int where 0 <= it < 64
 type Positive = Int where 1 <= it <= 10_000
 
 // What a building says about one of its cars.
-pub data CarPlan { seats: Positive, start: Floor }
+pub data CarPlan {
+  seats: Positive,
+  start: Floor,
+  floors: List<Floor>,  // those that it serves, from the lowest up
+}
+  where floors.size >= 2
+    and floors.has(start)
+    and every i in 1..floors.size { floors[i - 1] < floors[i] }
 
 pub const max_cars = 26  // Cars are named by letter.
 
@@ -24,7 +31,8 @@ pub data Building {
 }
   where top_floor >= 1
     and 1 <= cars.size <= max_cars
-    and every car in cars { car.start <= top_floor }
+    and cars.any(car => car.floors.has(0))
+    and cars.all(car => car.floors.all(floor => floor <= top_floor))
 
 pub fn Building.height_of(self, floor: Floor) -> Int { floor * @floor_height }
 
@@ -58,13 +66,18 @@ pub fn Site.building(self) -> Building {
   claim result.name == @name and result.rush == @rush
   claim result.top_floor == @top_floor and result.cars.size == @cars
   claim every car in result.cars { car.seats == @capacity and car.start == 0 }
+  claim every car in result.cars {
+    every floor in 0..=@top_floor { car.floors.has(floor) }
+  }
+
   claim result.floor_height == @floor_height and result.door_ticks == @door_ticks
   claim result.max_speed == @max_speed and result.acceleration == @acceleration
 
+  floors = List<Floor>.filled_by(@top_floor + 1, floor => floor)
   Building {
     name: @name,
     top_floor: @top_floor,
-    cars: List.filled(@cars, CarPlan { seats: @capacity, start: 0 }),
+    cars: List.filled(@cars, CarPlan { seats: @capacity, start: 0, floors }),
     floor_height: @floor_height,
     max_speed: @max_speed,
     acceleration: @acceleration,

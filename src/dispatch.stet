@@ -20,37 +20,54 @@ pub data Answer {
 pub fn assign(cars: [Status], plans: [CarPlan], trip: Trip) -> Answer {
   require cars.size == plans.size
 
-  // A call is held only when every car is full, and a full car is never sent.
-  claim (result.car is none) == every index, car in cars { car.load >= plans[index].seats }
-  claim if result.car is some(sent) { sent < cars.size and cars[sent].load < plans[sent].seats }
+  // A call is held only when every car that serves it is full.
+  claim (result.car is none)
+    == every index, car in cars { not is_eligible(car, plans[index], trip) }
   claim if result.car is some(sent) { is_best(cars, plans, trip, sent) }
 
-  // Each car with room is given the policy's price, which is what a story shows.
+  // A car is never sent if it's full, or to a floor that it doesn't serve.
+  claim if result.car is some(sent) {
+    sent < cars.size
+      and cars[sent].load < plans[sent].seats
+      and plans[sent].floors.has(trip.from)
+      and plans[sent].floors.has(trip.to)
+  }
+
+  // Each car that could be sent is given the policy's price, which is what a story shows.
   claim result.costs.size == cars.size and every index, car in cars {
     match result.costs[index] {
-      some(points) => car.load < plans[index].seats and points == price(car, trip)
-      none => car.load >= plans[index].seats
+      some(points) => is_eligible(car, plans[index], trip) and points == price(car, trip)
+      none => not is_eligible(car, plans[index], trip)
     }
   }
 
   var best: Size? = none
   for index, car in cars {
-    if car.load >= plans[index].seats { continue }
+    if not can_take(car, plans[index], trip) { continue }
     if best is some(rival) and rank(cars[rival], trip) <= rank(car, trip) { continue }
     best = index
   }
 
   costs: List<Int?> = List.filled_by(cars.size, index => {
-    if cars[index].load < plans[index].seats { cost(cars[index], trip) } else { none }
+    if can_take(cars[index], plans[index], trip) { cost(cars[index], trip) } else { none }
   })
 
   Answer { costs, car: best }
 }
 
-// The cheapest car with room wins. A tie goes to the lighter load, and then to the first car.
+fn can_take(car: Status, plan: CarPlan, trip: Trip) -> Bool {
+  car.load < plan.seats and trip.is_served_by(plan)
+}
+
+// The car serves both floors, and has a seat. This is kept apart from `can_take`, to judge it.
+spec fn is_eligible(car: Status, plan: CarPlan, trip: Trip) -> Bool {
+  plan.floors.has(trip.from) and plan.floors.has(trip.to) and car.load < plan.seats
+}
+
+// The cheapest eligible car wins. A tie goes to the lighter load, and then to the first car.
 spec fn is_best(cars: [Status], plans: [CarPlan], trip: Trip, sent: Int) -> Bool {
   0 <= sent < cars.size and cars.size == plans.size and every index, other in cars {
-    if other.load < plans[index].seats {
+    if is_eligible(other, plans[index], trip) {
       (price(cars[sent], trip), cars[sent].load, sent) <= (price(other, trip), other.load, index)
     }
   }

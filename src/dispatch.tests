@@ -1,3 +1,5 @@
+import ./helpers { floors_from }
+
 fn idle(floor: Floor) -> Status { Status { floor, heading: :up, load: 0, stops: [] } }
 
 fn busy(floor: Floor, heading: Direction, load: Size, stops: [Floor]) -> Status {
@@ -17,7 +19,7 @@ test floors_away {
 }
 
 fn eight_seaters(count: Size) -> List<CarPlan> {
-  List.filled(count, CarPlan { seats: 8, start: 0 })
+  List.filled(count, CarPlan { seats: 8, start: 0, floors: floors_from(0, 11) })
 }
 
 const lobby_to_five = Trip { from: 0, to: 5 }
@@ -47,4 +49,17 @@ test "a car is full by its own seats" {
   plans[0].seats = 2
   expect assign([busy(0, :up, 2, [5]), busy(0, :up, 7, [5])], plans, lobby_to_five)
     == Answer { costs: [none, 15], car: 1 }
+}
+
+test "a car that lacks either floor is passed over, even if that holds the call" {
+  var plans = eight_seaters(2)
+  plans[0] = CarPlan { seats: 8, start: 1, floors: each([0, 1], [1, 5]) }
+  expect assign([idle(1), idle(11)], plans, lobby_to_five) == Answer { costs: [none, 42], car: 1 }
+  expect assign([idle(1), busy(0, :up, 8, [5])], plans, lobby_to_five)
+    == Answer { costs: [none, none], car: none }
+}
+
+test "a cost counts the floors that a car passes without serving them" {
+  express = CarPlan { seats: 8, start: 11, floors: [0, 5, 11] }
+  expect assign([idle(11)], [express], lobby_to_five).costs == [42]
 }

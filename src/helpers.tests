@@ -7,6 +7,27 @@ pub fn passengers_of(trips: [(Size, Floor, Floor)]) -> List<Passenger> {
   trips.map(((second, from, to)) => Passenger { second, trip: Trip { from, to } })
 }
 
+pub fn floors_from(low: Floor, high: Floor) -> List<Floor> {
+  List<Floor>.filled_by(high - low + 1, at => low + at)
+}
+
+// It has a low-rise car and a high-rise one.
+pub fn annex() -> Building {
+  Building {
+    name: "annex",
+    top_floor: 9,
+    cars: [
+      CarPlan { seats: 8, start: 0, floors: floors_from(0, 5) },
+      CarPlan { seats: 12, start: 9, floors: [0, 6, 7, 8, 9] },
+    ],
+    floor_height: 3500,
+    max_speed: 250,
+    acceleration: 10,
+    door_ticks: 30,
+    rush: 24,
+  }
+}
+
 // A generated building and its traffic. The buildings are small and the calls are close together,
 // so that ties and full cars are common.
 pub data World {
@@ -33,7 +54,11 @@ pub fn World.building(self) -> Building {
   Building {
     name: "small",
     top_floor,
-    cars: @cars.map(car => CarPlan { seats: car.seats, start: Int(car.start) % (top_floor + 1) }),
+    cars: @cars.map(car => CarPlan {
+      seats: car.seats,
+      start: Int(car.start) % (top_floor + 1),
+      floors: floors_from(0, top_floor),
+    }),
     floor_height: 2500,
     max_speed,
     acceleration,
@@ -54,8 +79,8 @@ pub fn World.passengers(self) -> List<Passenger> {
   passengers
 }
 
-// Reads a log as a passenger would: everybody is sent one car, gets on it and gets off it, in that
-// order and never before they call, and no car ever has more riders than it holds.
+// Reads a log as a passenger would: everybody is sent one car that serves their floors, gets on it
+// and gets off it, in that order and never before they call. No car has more riders than it holds.
 pub fn expect_everybody_served(building: Building, passengers: [Passenger], log: [Event]) {
   var stages = List.filled(passengers.size, 0), sent = List.filled(passengers.size, 0)
   var riders = List.filled(building.cars.size, 0)
@@ -66,6 +91,9 @@ pub fn expect_everybody_served(building: Building, passengers: [Passenger], log:
       :decided(_, answer) => {
         expect stage == 0
         sent[event.passenger] = answer.car else continue
+        Trip { from, to } = passengers[event.passenger].trip
+        floors = building.cars[sent[event.passenger]].floors
+        expect floors.has(from) and floors.has(to)
       }
       :boarded(car) => {
         riders[car] += 1

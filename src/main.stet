@@ -155,7 +155,7 @@ fn read_case(path: Path) -> Scenario {
 fn compare_and_say(label: Str, scenario: Scenario) -> Comparison {
   runs = simulating(label, () => comparison.compare(scenario))
   verdict = match runs.disagreement {
-    none => summary.agreement(scenario.passengers, runs.new_log)
+    none => summary.agreement(scenario.building, scenario.passengers, runs.new_log)
     some(found) => "they disagree at {clock(found.tick)}, on call "
       + "{(found.passenger + 1).with_commas()} of {scenario.passengers.size.with_commas()}"
   }

@@ -45,7 +45,8 @@ pub fn run(
 }
 
 fn old_duty(car: &CarPlan) -> Duty {
-    Duty { seats: car.seats }
+    let floors = car.floors.iter().fold(0, |floors, &floor| floors | dispatch::bit(floor));
+    Duty { seats: car.seats, floors }
 }
 
 fn old_fault(fault: Fault, building: &Building) -> dispatch::Fault {

@@ -1,4 +1,4 @@
-import ./building { Building, Floor, ticks_per_second }
+import ./building { Building, CarPlan, Floor, ticks_per_second }
 
 pub type Direction = up | down
 
@@ -20,6 +20,17 @@ pub fn Trip.fits(self, building: Building) -> Bool {
   max(@from, @to) <= building.top_floor
 }
 
+pub fn Trip.is_served_by(self, car: CarPlan) -> Bool {
+  car.floors.has(@from) and car.floors.has(@to)
+}
+
+// Nobody changes cars, so one car has to serve the whole trip.
+pub fn Trip.is_served_in(self, building: Building) -> Bool {
+  claim result == any car in building.cars { car.floors.has(@from) and car.floors.has(@to) }
+
+  building.cars.any(car => @is_served_by(car))
+}
+
 pub data Passenger { second: Size, trip: Trip }
 
 pub fn Passenger.call_tick(self) -> Int {
@@ -28,8 +39,8 @@ pub fn Passenger.call_tick(self) -> Int {
   @second * ticks_per_second
 }
 
-// Whether a simulator can run these passengers: they're in order of time, and on real floors.
+// Whether a simulator can run these passengers: they're in order of time, and a car serves each.
 pub fn is_runnable(building: Building, passengers: [Passenger]) -> Bool {
-  passengers.all(passenger => passenger.trip.fits(building))
+  passengers.all(passenger => passenger.trip.is_served_in(building))
     and passengers.map(passenger => passenger.second).is_sorted()
 }

@@ -68,7 +68,7 @@ pub fn run(building: Building, passengers: [Passenger]) -> List<Event> {
 }
 
 // It's a passenger's turn once they've called, and the one before them has been sent a car. If the
-// cars are all full then, they're held for no longer than it takes one journey to end.
+// cars that serve them are all full then, they're held for no longer than one journey takes.
 spec fn was_sent_in_time(
   building: Building,
   passengers: [Passenger],
@@ -118,9 +118,7 @@ fn Simulation.run_tick(edit self, passengers: [Passenger]) {
 
   @answer_calls(passengers)
   proof busy_cars_have_time_left(self, passengers)
-  prove if @is_holding {
-    not @elevators[0].car.bookings.is_empty() and ticks_left(self) > 0
-  }
+  prove if @is_holding { ticks_left(self) > 0 }
 
   @run_elevators(proof_only(passengers))
   proof none_is_overdue(self, passengers)

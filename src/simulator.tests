@@ -1,11 +1,11 @@
 import ./building { CarPlan, Floor, Site }
-import ./helpers { World, expect_everybody_served, passengers_of }
+import ./helpers { World, annex, expect_everybody_served, passengers_of }
 import ./motion_model { Drive }
 
 const one_seat = Building {
   name: "one-seat",
   top_floor: 5,
-  cars: [CarPlan { seats: 1, start: 0 }],
+  cars: [CarPlan { seats: 1, start: 0, floors: [0, 1, 2, 3, 4, 5] }],
   floor_height: 3000,
   max_speed: 100,
   acceleration: 10,
@@ -44,6 +44,15 @@ test "a held call is answered when a seat is free, before any later one" {
   expect outline(one_seat, [(0, 0, 2), (0, 2, 0), (1, 0, 2)])
     == "0 sent 0, 0 held 1, 0 on 0, 100 off 0, 101 sent 1, 101 held 2, 101 on 1, 201 off 1, "
       + "202 sent 2, 202 on 2, 302 off 2"
+}
+
+test "a held call blocks a free car's callers, and is tried when anybody gets off any car" {
+  var building = annex()
+  building.cars[1].seats = 1
+  expect outline(building, [(0, 0, 1), (0, 9, 0), (0, 0, 6), (0, 1, 0)]).starts_with(
+    "0 sent 0, 0 sent 1, 0 held 2, 0 on 0, 0 on 1, 68 off 0, 69 held 2, 181 off 1, "
+      + "182 sent 2, 182 sent 3"
+  )
 }
 
 test "a moving car stops for a new caller only if it can still brake in time" {

@@ -1,12 +1,13 @@
 // One line for a comparison that has no story to tell.
+import ./building { Building }
 import ./dispatch { Answer }
 import ./event { Event }
-import ./passenger { Passenger }
+import ./passenger { Passenger, Trip }
 import ./simulator { Incident }
 import ./wording { car_letter, clock, person, seconds }
 
 // Counts the hard cases too, so that a reader can see whether the traffic had any.
-pub fn agreement(passengers: [Passenger], log: [Event]) -> Text {
+pub fn agreement(building: Building, passengers: [Passenger], log: [Event]) -> Text {
   var ties = 0, with_full_car = 0, held = Set<Size>()
   for event in log {
     :decided(_, answer) = event.what else continue
@@ -16,7 +17,7 @@ pub fn agreement(passengers: [Passenger], log: [Event]) -> Text {
     }
 
     if is_tie(answer) { ties += 1 }
-    if answer.costs.has(none) { with_full_car += 1 }
+    if has_full_car(building, passengers[event.passenger].trip, answer) { with_full_car += 1 }
   }
 
   waits = event.waits(log, passengers).map(wait => wait else panic("a run ends when all arrive"))
@@ -24,6 +25,11 @@ pub fn agreement(passengers: [Passenger], log: [Event]) -> Text {
   "they agree on {passengers.size.with_noun("call")} ({ties.with_commas()} tied, "
     + "{with_full_car.with_commas()} with a car full, {held.size.with_commas()} held); "
     + "longest wait {seconds(longest)}"
+}
+
+// A car that serves the trip has no cost only if it's full.
+fn has_full_car(building: Building, trip: Trip, answer: Answer) -> Bool {
+  any index, car in building.cars { answer.costs[index] is none and trip.is_served_by(car) }
 }
 
 fn is_tie(answer: Answer) -> Bool {

@@ -61,6 +61,8 @@ pub enum Fault {
 #[derive(Clone, Copy, Debug)]
 pub struct Duty {
     pub seats: i64,
+    /// Bit n is set if it serves floor n.
+    pub floors: u64,
 }
 
 pub struct Dispatcher {
@@ -91,6 +93,10 @@ impl Dispatcher {
     }
 
     fn cost(&self, car: &Status, duty: Duty, call: Call) -> Option<i64> {
+        let needed = bit(call.from) | bit(call.to);
+        if duty.floors & needed != needed {
+            return None;
+        }
         let seats = duty.seats + i64::from(self.has(Fault::Overfill));
         if car.load >= seats || self.has(Fault::Deaf { floor: call.from }) {
             return None;
@@ -133,7 +139,7 @@ mod tests {
     use super::*;
 
     fn dispatcher() -> Dispatcher {
-        Dispatcher { duties: vec![Duty { seats: 2 }; 3], fault: None }
+        Dispatcher { duties: vec![Duty { seats: 2, floors: u64::MAX }; 3], fault: None }
     }
 
     fn car(floor: i64, heading: i64, load: i64, stops: &[i64]) -> Status {
@@ -187,6 +193,15 @@ mod tests {
         mixed.duties[1].seats = 3;
         let answer = mixed.assign(&[car(0, UP, 2, &[5]); 2], Call { from: 0, to: 5 });
         assert_eq!(answer.costs, [None, Some(15)]);
+    }
+
+    #[test]
+    fn a_car_has_to_serve_both_floors() {
+        let mut zoned = dispatcher();
+        zoned.duties[0].floors = bit(0) | bit(1);
+        zoned.duties[1].floors = bit(1) | bit(63);
+        let answer = zoned.assign(&[car(1, UP, 0, &[]); 3], Call { from: 0, to: 63 });
+        assert_eq!((answer.costs, answer.car), (vec![None, None, Some(22)], Some(2)));
     }
 
     #[test]

@@ -194,7 +194,7 @@ mod tests {
             };
             format!("{} {verb} {}", event.tick, event.passenger)
         };
-        let dispatcher = Dispatcher { duties: vec![Duty { seats }], fault: None };
+        let dispatcher = Dispatcher { duties: vec![Duty { seats, floors: u64::MAX }], fault: None };
         let log = run(&building, &dispatcher, &passengers, |_, _, _, _| Ok::<_, ()>(()));
         log.unwrap().iter().map(line).collect()
     }

@@ -10,12 +10,14 @@ spec fn is_consistent(simulation: Simulation, passengers: [Passenger]) -> Bool {
   Simulation { building, elevators, next_caller, log, .. } = simulation
   elevators.size == building.cars.size
     and next_caller <= passengers.size
+    and (every caller in passengers { caller.trip.is_served_in(building) })
+    and (not simulation.is_holding
+      or any elevator in elevators { not elevator.car.bookings.is_empty() })
     and (every index, elevator in elevators {
       elevator.index == index
         and elevator.car.building == building
         and elevator.car.plan == building.cars[index]
         and matches_log(elevator.car.bookings, index, log)
-        and (not simulation.is_holding or not elevator.car.bookings.is_empty())
         and every booking in elevator.car.bookings {
           passengers.get(booking.passenger) is some(caller) and caller.trip == booking.trip
         }
