@@ -163,7 +163,7 @@ fn shrunken(scenario: Scenario) -> Scenario? {
   claim if succeeds { compare never failed }
 
   Scenario { building, fault, .. } = scenario
-  passengers = try shrink.shrink(scenario.passengers, candidate => {
+  passengers = try shrink.shrink(building, scenario.passengers, candidate => {
     compare(Scenario { building, fault, passengers: candidate }).disagreement is not none
   })
 

@@ -85,6 +85,15 @@ test "any disagreement shrinks to a case that needs all of its passengers" (
   })
 }
 
+test "a disagreement shrinks in any small building, and leaves it as it is" (
+  world: World,
+  fault: Fault,
+) {
+  set_time_limit(120s)
+  (building, passengers) = (world.building(), world.passengers())
+  _ = checked_smallest_case(Scenario { building, fault, passengers })
+}
+
 // An old simulator that only breaks a tie wrongly if somebody else is going to call.
 type LooksAhead {}
 

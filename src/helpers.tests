@@ -39,7 +39,8 @@ pub data World {
   calls: Calls,
 }
 
-pub data DrawnCar { seats: UpTo3, start: u8 }
+// `skipped` has a bit for each floor that the car doesn't serve.
+pub data DrawnCar { seats: UpTo3, start: u8, skipped: u8 }
 
 type Cars = List<DrawnCar> where 1 <= it.size <= 3
 type UpTo3 = Int where 1 <= it <= 3
@@ -47,18 +48,14 @@ type UpTo6 = Int where 1 <= it <= 6
 type Speed = Int where 50 <= it <= 600
 type Acceleration = Int where 5 <= it <= 100
 type Gap = Int where 0 <= it <= 4
-type Calls = List<(Gap, u8, u8)> where it.size <= 24
+type Calls = List<(Gap, u8, u8, u8)> where it.size <= 24
 
 pub fn World.building(self) -> Building {
   World { top_floor, max_speed, acceleration, door_ticks, .. } = self
   Building {
     name: "small",
     top_floor,
-    cars: @cars.map(car => CarPlan {
-      seats: car.seats,
-      start: Int(car.start) % (top_floor + 1),
-      floors: floors_from(0, top_floor),
-    }),
+    cars: List.filled_by(@cars.size, index => @plan(index)),
     floor_height: 2500,
     max_speed,
     acceleration,
@@ -67,12 +64,22 @@ pub fn World.building(self) -> Building {
   }
 }
 
+// The first car always serves the lobby. A car that would have too few floors gets them all.
+fn World.plan(self, index: Size) -> CarPlan {
+  DrawnCar { seats, start, skipped } = @cars[index]
+  shaft = floors_from(0, @top_floor)
+  kept = shaft.filter(floor => (skipped >> floor) & 1 == 0 or (index, floor) == (0, 0))
+  floors = if kept.size >= 2 { kept } else { shaft }
+  CarPlan { seats, start: floors[Int(start) % floors.size], floors }
+}
+
 pub fn World.passengers(self) -> List<Passenger> {
   var passengers = List<Passenger>(), second = 0
-  for (gap, origin, offset) in @calls {
+  for (gap, car, origin, offset) in @calls {
     second += gap
-    from = Int(origin) % (@top_floor + 1)
-    to = (from + 1 + Int(offset) % @top_floor) % (@top_floor + 1)
+    floors = @plan(Int(car) % @cars.size).floors
+    from = floors[Int(origin) % floors.size]
+    to = floors[(Int(origin) + 1 + Int(offset) % (floors.size - 1)) % floors.size]
     passengers.push(Passenger { second, trip: Trip { from, to } })
   }
 

@@ -39,6 +39,11 @@ pub fn Passenger.call_tick(self) -> Int {
   @second * ticks_per_second
 }
 
+// Each passenger has a car that serves both of their floors.
+pub spec fn are_served(building: Building, passengers: [Passenger]) -> Bool {
+  every passenger in passengers { passenger.trip.is_served_in(building) }
+}
+
 // Whether a simulator can run these passengers: they're in order of time, and a car serves each.
 pub fn is_runnable(building: Building, passengers: [Passenger]) -> Bool {
   passengers.all(passenger => passenger.trip.is_served_in(building))

@@ -1,9 +1,11 @@
 // Cuts a list of passengers down to a small one that still shows a disagreement.
-import ./passenger { Passenger }
+import ./building { Building }
+import ./passenger { Passenger, are_served }
 import ./simplification
 
 // Returns none if `passengers` themselves don't disagree.
 pub fn shrink<E>(
+  building: Building,
   passengers: [Passenger],
   disagrees: fn([Passenger]) -> Bool fails E,
 ) -> List<Passenger>? {
@@ -14,6 +16,11 @@ pub fn shrink<E>(
   }
 
   claim if succeeds and result is none { replay(candidate: passengers) returned false }
+
+  // Shrinking never leaves anybody without a car that serves them.
+  claim if succeeds and result is some(small) and are_served(building, passengers) {
+    are_served(building, small)
+  }
 
   if not replay(passengers, disagrees) { return none }
 
@@ -26,12 +33,13 @@ pub fn shrink<E>(
   // Any change can make another passenger needless, so this goes on until nothing changes.
   loop {
     if remove_runs(edit best, 1, disagrees) { continue }
-    if not simplify_trips(edit best, disagrees) { return best }
+    if not simplify_trips(building, edit best, disagrees) { return best }
   }
 }
 
 // Tries each simplification in turn. Returns whether any was kept.
 fn simplify_trips<E>(
+  building: Building,
   edit best: List<Passenger>,
   disagrees: fn([Passenger]) -> Bool fails E,
 ) -> Bool {
@@ -41,7 +49,7 @@ fn simplify_trips<E>(
 
   var has_changed = false
   for change in simplification.list_for(best) {
-    candidate = change.apply(best) else continue
+    candidate = change.apply(building, best) else continue
     if replay(candidate, disagrees) {
       best = candidate
       has_changed = true

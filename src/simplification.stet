@@ -1,7 +1,7 @@
 // Small edits that make a list of passengers easier to follow. Each lowers some times or floors, or
 // turns a trip upward, so they can't go on forever. Each keeps the passengers in order.
-import ./building { Floor }
-import ./passenger { Passenger, Trip }
+import ./building { Building, Floor }
+import ./passenger { Passenger, Trip, are_served }
 
 pub type Simplification =
   | all_earlier(first: Size, seconds: Size)  // this passenger and all the later ones
@@ -39,8 +39,10 @@ pub fn list_for(passengers: [Passenger]) -> List<Simplification> {
 }
 
 // Returns none if the edit would simplify nothing, as when an earlier one has gone further, or if
-// it would leave somebody going nowhere.
-pub fn Simplification.apply(self, passengers: [Passenger]) -> List<Passenger>? {
+// it would leave somebody going nowhere, or with no car to take them.
+pub fn Simplification.apply(self, building: Building, passengers: [Passenger]) -> List<Passenger>? {
+  claim if result is some(edited) { are_served(building, edited) }
+
   var simpler = List<Passenger>()
   for at, passenger in passengers {
     var second = passenger.second, from = passenger.trip.from, to = passenger.trip.to
@@ -63,7 +65,9 @@ pub fn Simplification.apply(self, passengers: [Passenger]) -> List<Passenger>? {
     }
 
     if from == to { return none }
-    simpler.push(Passenger { second, trip: Trip { from, to } })
+    trip = Trip { from, to }
+    if not trip.is_served_in(building) { return none }
+    simpler.push(Passenger { second, trip })
   }
 
   if simpler == passengers { none } else { simpler }

@@ -1,8 +1,10 @@
+import ./building { Site }
 import ./helpers { World, passengers_of }
 import ./passenger { is_runnable }
 
 fn applied(simplification: Simplification) -> Text? {
-  simpler = try simplification.apply(passengers_of([(2, 0, 5), (6, 5, 3), (7, 4, 8)]))
+  passengers = passengers_of([(2, 0, 5), (6, 5, 3), (7, 4, 8)])
+  simpler = try simplification.apply(Site.office.building(), passengers)
   simpler.map(one => "{one.second}:{one.trip.from}>{one.trip.to}").join(" ")
 }
 
@@ -29,7 +31,7 @@ fn weight(passengers: [Passenger]) -> Int {
 test "edits only ever simplify, and leave passengers that can be run" (world: World, mask: u64) {
   var passengers = world.passengers()
   for at, simplification in list_for(world.passengers()) {
-    simpler = simplification.apply(passengers) else continue
+    simpler = simplification.apply(world.building(), passengers) else continue
     expect simpler.size == passengers.size and weight(simpler) < weight(passengers)
     expect is_runnable(world.building(), simpler)
     if (mask >> (at % 64)) & 1 == 1 { passengers = simpler }

@@ -8,7 +8,7 @@ import ./event { Event, What }
 import ./journey { Journey, continued, journey }
 import ./motion { Hazard }
 import ./motion_model { Motion, MotionModel }
-import ./passenger { Passenger, is_runnable }
+import ./passenger { Passenger, are_served, is_runnable }
 
 // Why a run was stopped.
 pub type Incident =
