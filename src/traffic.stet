@@ -1,9 +1,9 @@
 // Generates passengers. The same building, pattern and seed always give the same ones.
 import random
 import ./building { Building, Floor }
-import ./passenger { Passenger, Trip }
+import ./passenger { Passenger, Trip, are_served }
 
-// from_lobby and to_lobby are percentages of the trips, and the rest are between any two floors.
+// from_lobby and to_lobby are percentages of the trips, and the rest are any that a car serves.
 // People call in groups of up to `group`, all in one second and from one floor. `load` is the rate
 // of calls, as a percentage of the building's rush hour.
 pub table Pattern | from_lobby: Int | to_lobby: Int | group: Int | load: Int {
@@ -15,18 +15,23 @@ pub table Pattern | from_lobby: Int | to_lobby: Int | group: Int | load: Int {
 }
 
 pub fn generate(building: Building, pattern: Pattern, count: Size, seed: Int) -> List<Passenger> {
+  claim are_served(building, result)
+
+  routes = List.filled_by(building.top_floor + 1, floor => floors_reached(building, floor))
+  served =
+    List<Floor>.filled_by(routes.size, floor => floor).filter(floor => routes[floor].size > 0)
   var rng = random.new(seed), passengers = List<Passenger>(), second = 0
   while passengers.size < count {
     second += seconds_to_next_group(building, pattern, edit rng)
     kind = choose_kind(pattern, edit rng)
     from = match kind {
       :from_lobby => 0
-      :to_lobby => other_floor(building, 0, edit rng)
-      :anywhere => rng.between(0, building.top_floor)
+      :to_lobby => choose_floor(routes[0], edit rng)
+      :anywhere => choose_floor(served, edit rng)
     }
 
     for _ in 0..min(rng.between(1, pattern.group), count - passengers.size) {
-      to = if kind is :to_lobby { 0 } else { other_floor(building, from, edit rng) }
+      to = if kind is :to_lobby { 0 } else { choose_floor(routes[from], edit rng) }
       passengers.push(Passenger { second, trip: Trip { from, to } })
     }
   }
@@ -42,9 +47,22 @@ fn choose_kind(pattern: Pattern, edit rng: random.Rng) -> Kind {
   if percent < pattern.from_lobby + pattern.to_lobby { :to_lobby } else { :anywhere }
 }
 
-fn other_floor(building: Building, floor: Floor, edit rng: random.Rng) -> Floor {
-  (floor + rng.between(1, building.top_floor)) % (building.top_floor + 1)
+// Where a car can take somebody from this floor. The list goes up from it, and then on from the
+// lobby. Another order would give each seed different passengers.
+fn floors_reached(building: Building, from: Floor) -> List<Floor> {
+  claim every to in result { to != from and Trip { from, to }.is_served_in(building) }
+
+  var floors = List<Floor>()
+  for offset in 1..=building.top_floor {
+    to = (from + offset) % (building.top_floor + 1)
+    trip = Trip { from, to }
+    if trip.is_served_in(building) { floors.push(to) }
+  }
+
+  floors
 }
+
+fn choose_floor(floors: [Floor], edit rng: random.Rng) -> Floor { floors[rng.below(floors.size)] }
 
 // Groups come at random, so this draws between "a group comes" and "a second passes" at the odds
 // that give the pattern's load. It's all in integers, so that a seed repeats on any machine.

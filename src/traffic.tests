@@ -1,4 +1,5 @@
-import ./building { Site }
+import ./building { CarPlan, Site }
+import ./helpers { World, annex }
 import ./passenger { is_runnable }
 
 const office = Site.office.building()
@@ -13,19 +14,42 @@ test "traffic has the size asked for, in order, on real floors" (
   expect passengers.size == count and is_runnable(site.building(), passengers)
 }
 
+test "any small building gets as many passengers as were asked for, and can serve them" (
+  world: World,
+  pattern: Pattern,
+  count: u8,
+  seed: Int,
+) {
+  passengers = generate(world.building(), pattern, count, seed)
+  expect passengers.size == count and is_runnable(world.building(), passengers)
+}
+
+test "every trip that's served comes up, even one that's cut off from the lobby" {
+  cars: List<CarPlan> = [
+    CarPlan { seats: 1, start: 0, floors: [0, 2] },
+    CarPlan { seats: 1, start: 2, floors: [2, 4] },
+    CarPlan { seats: 1, start: 7, floors: [7, 8] },
+  ]
+
+  passengers = generate(Building { ..annex(), cars }, each(Pattern.all), 2000, 1)
+  expect Set.of(passengers.map(one => "{one.trip.from}>{one.trip.to}")).keys().sorted().join(" ")
+    == "0>2 2>0 2>4 4>2 7>8 8>7"
+}
+
 test "a seed repeats, and another seed differs" {
   expect generate(office, :lunch, 50, 1) == generate(office, :lunch, 50, 1)
   expect generate(office, :lunch, 50, 1) != generate(office, :lunch, 50, 2)
 }
 
 test "people go up in the morning and down in the evening" {
-  expect generate(office, :morning, 1000, 1).count(person => person.trip.from == 0) is 820..=900
-  expect generate(office, :evening, 1000, 1).count(person => person.trip.to == 0) is 820..=900
+  building = each(office, annex())
+  expect generate(building, :morning, 1000, 1).count(person => person.trip.from == 0) is 820..=900
+  expect generate(building, :evening, 1000, 1).count(person => person.trip.to == 0) is 820..=900
 }
 
 test "people call at the pattern's rate, to within a tenth" {
   pattern = each(Pattern.all)
   expected_seconds = 10_000 * 60 * 100 / (24 * pattern.load)
-  seconds = generate(office, pattern, 10_000, 1)[9999].second
+  seconds = generate(each(office, annex()), pattern, 10_000, 1)[9999].second
   expect (seconds - expected_seconds).abs() < expected_seconds / 10
 }
