@@ -1,6 +1,6 @@
 import glue
 import ./building { Building, Site }
-import ./helpers { World, passengers_of }
+import ./helpers { World, annex, passengers_of }
 import ./old_simulator { Fault, OldSimulator }
 import ./traffic
 
@@ -43,10 +43,11 @@ test "a tie is broken differently only when the fault is on" {
   expect found.old_answer.car == 3 and found.new_answer.car == 0
 }
 
-test "every fault is caught at lunchtime in the tower" {
-  building = Site.tower.building()
+test "every fault is caught at lunchtime in the tower, or in the annex if it needs zones" {
+  fault = each(Fault.all)
+  building = if fault is :zone_blind { annex() } else { Site.tower.building() }
   passengers = traffic.generate(building, :lunch, 300, 1)
-  expect compare(Scenario { building, fault: each(Fault.all), passengers }).disagreement is not none
+  expect compare(Scenario { building, fault, passengers }).disagreement is not none
 }
 
 // Shrinks the scenario, and checks the result by running both real simulators again.
@@ -67,7 +68,7 @@ test "each fault shrinks to a short case that needs all of its passengers" {
   set_time_limit(120s)
   fault = each(Fault.all)
   site: Site = if fault is :short_mask { :tower } else { :flats }
-  building = site.building()
+  building = if fault is :zone_blind { annex() } else { site.building() }
   passengers = traffic.generate(building, :morning, 100, 1)
   small = checked_smallest_case(Scenario { building, fault, passengers }) else panic("they agreed")
   expect small.passengers.size <= 9

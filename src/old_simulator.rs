@@ -57,6 +57,7 @@ fn old_fault(fault: Fault, building: &Building) -> dispatch::Fault {
         Fault::Beeline => dispatch::Fault::Beeline,
         Fault::ShortMask => dispatch::Fault::ShortMask,
         Fault::DeafTop => dispatch::Fault::Deaf { floor: building.top_floor },
+        Fault::ZoneBlind => dispatch::Fault::ZoneBlind,
     }
 }
 

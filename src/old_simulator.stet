@@ -14,6 +14,7 @@ pub table Fault | summary: Str {
   beeline       | "a busy car is priced as if it could turn round at once"
   short_mask    | "stops above floor 15 are forgotten"
   deaf_top      | "a call from the top floor is never answered"
+  zone_blind    | "a car is thought to serve any destination"
 }
 
 // The name as it's written on the command line and in a case file.

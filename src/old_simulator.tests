@@ -1,7 +1,7 @@
 // The old simulator shares no code with the new one but the motion model. These tests compare whole
 // logs, so they cover each car's cost and each door, as well as the assignments.
 import ./building { Floor, Site }
-import ./helpers { World, expect_everybody_served, passengers_of }
+import ./helpers { World, annex, expect_everybody_served, passengers_of }
 import ./motion_model { MotionModel }
 import ./simulator
 import ./traffic { Pattern }
@@ -43,9 +43,16 @@ test "old and new agree in a crowd that has both kinds of tie, and fills every c
 }
 
 test "each fault changes the old simulator's run" {
-  building = Site.tower.building()
+  fault = each(Fault.all)
+  building = if fault is :zone_blind { annex() } else { Site.tower.building() }
   passengers = traffic.generate(building, :lunch, 300, 1)
-  expect run(building, passengers, each(Fault.all)) != run(building, passengers, none)
+  expect run(building, passengers, fault) != run(building, passengers, none)
+}
+
+test "zone-blind changes nothing where every car serves every floor" {
+  building = each(Site.all).building()
+  passengers = traffic.generate(building, :lunch, 60, 1)
+  expect run(building, passengers, :zone_blind) == run(building, passengers, none)
 }
 
 test "the old simulator shows every step that its cars take" (world: World) {

@@ -55,6 +55,8 @@ pub enum Fault {
     ShortMask,
     /// A call from this floor is always held.
     Deaf { floor: i64 },
+    /// A car is thought to serve any destination.
+    ZoneBlind,
 }
 
 /// What a car may be asked to do.
@@ -93,7 +95,7 @@ impl Dispatcher {
     }
 
     fn cost(&self, car: &Status, duty: Duty, call: Call) -> Option<i64> {
-        let needed = bit(call.from) | bit(call.to);
+        let needed = bit(call.from) | if self.has(Fault::ZoneBlind) { 0 } else { bit(call.to) };
         if duty.floors & needed != needed {
             return None;
         }
@@ -202,6 +204,15 @@ mod tests {
         zoned.duties[1].floors = bit(1) | bit(63);
         let answer = zoned.assign(&[car(1, UP, 0, &[]); 3], Call { from: 0, to: 63 });
         assert_eq!((answer.costs, answer.car), (vec![None, None, Some(22)], Some(2)));
+    }
+
+    #[test]
+    fn zone_blind_still_checks_the_callers_floor() {
+        let mut blind = Dispatcher { fault: Some(Fault::ZoneBlind), ..dispatcher() };
+        blind.duties[0].floors = bit(0) | bit(1);
+        blind.duties[1].floors = bit(1) | bit(5);
+        let answer = blind.assign(&[car(1, UP, 0, &[]); 2], Call { from: 0, to: 5 });
+        assert_eq!(answer.costs, [Some(22), None]);
     }
 
     #[test]
