@@ -34,6 +34,9 @@ pub data Building {
     and cars.any(car => car.floors.has(0))
     and cars.all(car => car.floors.all(floor => floor <= top_floor))
 
+// A described building may not take a built-in one's name.
+pub fn Building.is_built_in(self) -> Bool { Site.from_name(@name) is not none }
+
 pub fn Building.height_of(self, floor: Floor) -> Int { floor * @floor_height }
 
 // The most ticks from sending a car until its passenger gets off. At worst the car goes up and down

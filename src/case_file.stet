@@ -1,5 +1,6 @@
 // A scenario as text, with a line for each passenger so that one is easy to remove by hand.
 import ./building { Building, Site }
+import ./description { BadDescription, Description }
 import ./old_simulator { Fault }
 import ./passenger { Passenger, Trip }
 import ./scenario { Scenario }
@@ -13,6 +14,8 @@ pub table Problem | message: Str {
   bad_second      | "the second is too large"
   bad_floor       | "the building has no such floor"
   going_nowhere   | "the two floors are the same"
+  unserved        | "no car serves both floors"
+  described_late  | "the building has to be described before any passenger"
 }
 
 pub data BadLine { number: Int, problem: Problem }
@@ -21,6 +24,7 @@ pub fn format(scenario: Scenario) -> Text {
   claim parse(result) == scenario
 
   var text = "building {scenario.building.name}\n"
+  if not scenario.building.is_built_in() { text.add(description.format(scenario.building)) }
   if scenario.fault is some(fault) { text.add("fault {fault.spelling()}\n") }
   text.add("# second, from floor, to floor\n")
   for Passenger { second, trip } in scenario.passengers {
@@ -33,15 +37,20 @@ pub fn format(scenario: Scenario) -> Text {
   text
 }
 
+// Fails with a BadLine or a BadDescription.
 pub fn parse(text: Str) -> Scenario {
-  var draft = Draft {}
   lines = text.trim_prefix("\u{feff}").lines()
+  described_at =
+    lines.find_where(line => words_of(line) is [word, ..] and description.is_keyword(word))
+  var draft = Draft { described_on: described_at.map(index => index + 1) }
   for index, line in lines {
-    (content, _) = line.cut('#')
-    draft.add(content.words().list()) catch problem { fail BadLine { number: index + 1, problem } }
+    number = index + 1
+    draft.add(number, words_of(line)) catch Problem(problem) { fail BadLine { number, problem } }
   }
 
-  building = draft.building else fail BadLine { number: lines.size + 1, problem: :no_building }
+  end = lines.size + 1
+  draft.end_description(end)
+  building = draft.building else fail BadLine { number: end, problem: :no_building }
   Scenario {
     building,
     fault: draft.fault,
@@ -49,22 +58,51 @@ pub fn parse(text: Str) -> Scenario {
   }
 }
 
-type Draft { building: Building? = none, fault: Fault? = none, passengers: List<Passenger> = [] }
+fn words_of(line: Str) -> List<Str> {
+  (content, _) = line.cut('#')
+  content.words().list()
+}
 
-fn Draft.add(edit self, words: [Str]) {
+type Draft {
+  described_on: Int?,  // The first line of any description. It decides which names are allowed.
+  description: Description? = none,  // until it ends, and becomes the building
+  building: Building? = none,
+  fault: Fault? = none,
+  passengers: List<Passenger> = [],
+}
+
+fn Draft.add(edit self, line: Int, words: [Str]) {
   match words {
     [] => {}
-    ["building", name] => {
-      if @building is not none { fail Problem.repeated }
-      site = Site.from_name(name) else fail Problem.bad_building
-      @building = site.building()
-    }
+    ["building", name] => @name_building(line, name)
     ["fault", name] => {
       if @fault is not none { fail Problem.repeated }
       @fault = Fault.all.first_where(fault => fault.spelling() == name) else fail Problem.bad_fault
     }
-    else => @passengers.push(parse_passenger(@building else fail Problem.no_building, words))
+    [keyword, ..] if description.is_keyword(keyword) => {
+      if @building is not none { fail Problem.described_late }
+      edit so_far = @description else fail Problem.no_building
+      so_far.add(line, keyword, words[1..])
+    }
+    else => {
+      @end_description(line)
+      @passengers.push(parse_passenger(@building else fail Problem.no_building, words))
+    }
   }
+}
+
+fn Draft.name_building(edit self, line: Int, name: Str) {
+  if @building is not none or @description is not none { fail Problem.repeated }
+  match (Site.from_name(name), @described_on) {
+    (some(site), none) => @building = site.building()
+    (none, some(_)) => @description = Description.new(line, name)
+    (none, none) => fail Problem.bad_building
+    (some(_), some(first)) => fail BadDescription { line, flaw: :built_in_name(first) }
+  }
+}
+
+fn Draft.end_description(edit self, line: Int) {
+  if @description.take() is some(whole) { @building = whole.finish(line) }
 }
 
 fn parse_passenger(building: Building, words: [Str]) -> Passenger {
@@ -75,7 +113,9 @@ fn parse_passenger(building: Building, words: [Str]) -> Passenger {
   from = parse_up_to(from_word, building.top_floor) else fail Problem.bad_floor
   to = parse_up_to(to_word, building.top_floor) else fail Problem.bad_floor
   if from == to { fail Problem.going_nowhere }
-  Passenger { second, trip: Trip { from, to } }
+  trip = Trip { from, to }
+  if not trip.is_served_in(building) { fail Problem.unserved }
+  Passenger { second, trip }
 }
 
 // Ticks are counted in a Size. This leaves them plenty of room, and allows a Unix time.

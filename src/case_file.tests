@@ -1,4 +1,4 @@
-import ./helpers { World, passengers_of }
+import ./helpers { World, annex, passengers_of }
 
 test "what's saved reads back the same" (world: World, fault: Fault?) {
   scenario = Scenario { building: Site.office.building(), fault, passengers: world.passengers() }
@@ -26,8 +26,56 @@ test "a file written by hand may have comments, loose spacing and calls out of o
   expect scenario.passengers == passengers_of([(2, 3, 1), (2, 0, 1), (9, 5, 0)])
 }
 
+const annex_lines = """
+  building annex
+  top 9
+  height 3.50
+  speed 2.50
+  acceleration 1.0
+  doors 3.0
+  rush 24
+  car 8 0 0-5
+  car 12 9 0,6-9
+
+  """
+
+test "a case in a described building is written with the whole description" {
+  expect format(Scenario {
+    building: annex(),
+    fault: :zone_blind,
+    passengers: passengers_of([(3, 0, 7)]),
+  }) == "{annex_lines}fault zone-blind\n# second, from floor, to floor\n3 0 7\n"
+}
+
+test "a described building reads back the same" (world: World, fault: Fault?) {
+  // A generated drive may be stronger than a description allows.
+  building = Building { ..world.building(), acceleration: 1 + world.acceleration % 20 }
+  scenario = Scenario { building, fault, passengers: world.passengers() }
+  expect parse(format(scenario)) == scenario
+}
+
+test "a fault may come before a description, or in the middle of it" {
+  next = each("building", "top", "car 12")
+  expect parse(annex_lines.replace(next, "fault overfill # for now\n\n{next}"))
+    == Scenario { building: annex(), fault: :overfill, passengers: [] }
+}
+
+test "a built-in building can't be described" {
+  expect parse(annex_lines.replace("annex", "office")) fails BadDescription {
+    line: 1,
+    flaw: :built_in_name(2),
+  }
+}
+
+test "a description ends at the first passenger" {
+  expect parse(annex_lines.replace("rush", "0 0 1\nrush")) fails BadDescription {
+    line: 7,
+    flaw: :missing(_),
+  }
+}
+
 fn refusal(text: Str) -> (Int, Problem)? {
-  _ = parse(text) catch e { return (e.number, e.problem) }
+  _ = parse(text) catch BadLine(e) { return (e.number, e.problem) }
   none
 }
 
@@ -35,6 +83,13 @@ test refusal {
   ""                                         => (1, :no_building)
   "0 0 1\nbuilding flats"                    => (1, :no_building)
   "building shed"                            => (1, :bad_building)
+  "building my_shed\nfault gremlins\n0 0 1"  => (1, :bad_building)
+  "building shed\n# top 9"                   => (1, :bad_building)
+  "top 9\nbuilding shed"                     => (1, :no_building)
+  "building shed\ntop 9\nbuilding barn"      => (3, :repeated)
+  "{annex_lines}0 0 7\n5 3 8"                => (11, :unserved)
+  "{annex_lines}0 0 10"                      => (10, :bad_floor)
+  "{annex_lines}0 0 7\ncar 1 0 0-9"          => (11, :described_late)
   "building flats"                           => none
   "building flats\nbuilding tower"           => (2, :repeated)
   "building flats\nfault overfill\nfault beeline" => (3, :repeated)

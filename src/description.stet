@@ -1,5 +1,6 @@
 // The lines of a case file that describe a building of the user's own.
 import ./building { Building, CarPlan, Floor, max_cars }
+import ./wording { floor_ranges }
 
 // A figure is counted in its last decimal place, so a height of 3.5 m is 350. A tick is a tenth of
 // a second, which puts the speed, the acceleration and the door time in a Building's own units.
@@ -17,6 +18,7 @@ const max_seats = 100
 
 pub type Flaw =
   | bad_name
+  | built_in_name(described_on: Int)
   | repeated(Figure)
   | bad_figure(Figure)
   | bad_car
@@ -32,6 +34,7 @@ pub type Flaw =
 pub fn Flaw.message(self) -> Text {
   match self {
     :bad_name => "a building's name may only have ASCII letters, digits and hyphens"
+    :built_in_name(line) => "this name is built in, so it can't have the description on line {line}"
     :repeated(figure) => "`{figure.name}` may only be given once"
     :bad_figure(figure) => "`{figure.name}` takes {figure.limits()}"
     :bad_car => "expected seats, a starting floor and the floors served, as in `car 8 0 0,6-9`"
@@ -130,6 +133,31 @@ pub fn Description.finish(self, end: Int) -> Building {
 
 fn Description.figure(self, figure: Figure) -> Int {
   @figures.get(figure) else panic("a description that lacks a figure has been refused")
+}
+
+// The lines that follow the building's name.
+pub fn format(building: Building) -> Text {
+  var text = ""
+  for figure in Figure.all {
+    text.add("{figure.name} {figure.format(figure.of(building))}\n")
+  }
+
+  for car in building.cars {
+    text.add("car {car.seats} {car.start} {floor_ranges(car.floors)}\n")
+  }
+
+  text
+}
+
+fn Figure.of(self, building: Building) -> Int {
+  match self {
+    :top => building.top_floor
+    :height => building.floor_height / millimeters_per_centimeter
+    :speed => building.max_speed
+    :acceleration => building.acceleration
+    :doors => building.door_ticks
+    :rush => building.rush
+  }
 }
 
 fn Figure.parse(self, word: Str) -> Int? {

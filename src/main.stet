@@ -3,7 +3,8 @@ import io
 import system
 import ./building { Site }
 import ./comparison { Comparison, Disagreement, OutOfStep, Unrepeatable }
-import ./case_file
+import ./case_file { BadLine }
+import ./description { BadDescription }
 import ./old_simulator { Fault, Stalled, UnsafeStep }
 import ./scenario { Scenario }
 import ./simulator { Incident }
@@ -147,7 +148,10 @@ fn shrink_file(path: Path, save: Path?) -> Outcome {
 fn read_case(path: Path) -> Scenario {
   text = io.read_text(path) catch e { fail bad_input("can't read {e.unquoted()}") }
   case_file.parse(text) catch e {
-    fail bad_input("{path}, line {e.number}: {e.problem.message}")
+    fail bad_input(match e {
+      BadLine(bad) => "{path}, line {bad.number}: {bad.problem.message}"
+      BadDescription(bad) => "{path}, line {bad.line}: {bad.flaw.message()}"
+    })
   }
 }
 
