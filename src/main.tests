@@ -173,3 +173,238 @@ test "an old simulator whose car stalls is stopped" with OldSimulator = NeverLea
   expect liftdiff("compare --passengers 1") == 3
   expect has_logged("seed 1: in the old simulator, at 20:34.8, the cars have stalled")
 }
+
+const annex = """
+  building annex
+  top 9
+  height 3.5
+  speed 2.5
+  acceleration 1
+  doors 3
+  rush 24
+  car 8 0 0-5
+  car 12 9 0,6-9
+
+  """
+
+test "they agree in a building whose cars differ" {
+  clinic = """
+    building clinic-2
+    car 3 0 0-4
+    car 3 4 0-4   # parked at the top of the wards
+    car 1 6 6,0,5-6
+    rush 6
+    doors 4.5
+    acceleration 0.6
+    speed 1.75
+    height 3.25
+    top 6
+    0 2 0
+    0 6 0
+    1 0 5
+    2 0 3
+    2 0 3
+    3 0 1
+    3 4 0
+    90 5 6
+
+    """
+
+  io.save("clinic.txt", clinic)
+  expect liftdiff("replay clinic.txt") == 0
+  expect Stdout.out == """
+    clinic.txt: they agree on 8 calls (1 tied, 1 with a car full, 1 held); longest wait 17.7 s
+
+    """
+}
+
+test "a story lists the cars, and a zone-blind car makes the trip" {
+  io.save("annex.txt", annex + "fault zone-blind\n0 0 7\n4 8 0\n")
+  expect liftdiff("replay annex.txt") == 1
+  expect Stdout.out == """
+    annex.txt: they disagree at 0:00.0, on call 1 of 2
+
+    Building: annex, floors 0 to 9
+      car A holds 8, starts at floor 0 and serves 0-5
+      car B holds 12, starts at floor 9 and serves 0,6-9
+    Fault in the old dispatcher: zone-blind (a car is thought to serve any destination)
+
+    Passengers:
+      who  calls at  floors  old wait  new wait
+      Ann    0:00.0  0 to 7     0.0 s    15.2 s
+      Bo     0:04.0  8 to 0     3.8 s    33.4 s
+
+    At 0:00.0 they disagree about Ann, who is going from floor 0 to floor 7:
+      car  where          load     stops  old cost  new cost
+      A    floor 0, idle  0 of 8   -            20         -  <- old
+      B    floor 9, idle  0 of 12  -            38        38  <- new
+      The old one sends car A, and the new one sends car B.
+      Only the old one thinks that car A can take the call.
+
+    From then on:
+              with the old dispatcher        with the new dispatcher
+      0:00.0  car A is sent for Ann          car B is sent for Ann
+      0:00.0  Ann gets on car A at floor 0
+      0:04.0  car B is sent for Bo           car B is sent for Bo
+      0:07.8  Bo gets on car B at floor 8
+      0:15.2                                 Ann gets on car B at floor 0
+      0:15.3  Ann gets off car A at floor 7
+      0:24.5  Bo gets off car B at floor 0
+      0:30.5                                 Ann gets off car B at floor 7
+      0:37.4                                 Bo gets on car B at floor 8
+      0:54.1                                 Bo gets off car B at floor 0
+
+    """
+}
+
+test "a call is held while its own car is full, though another has room" {
+  mews = """
+    building mews
+    fault overfill
+    top 4
+    height 3
+    speed 1
+    acceleration 0.5
+    doors 2
+    rush 4
+    car 4 1 1,0
+    car 1 0 4,0,2-3,3
+    0 0 4
+    0 1 0
+    1 2 0
+    2 0 1
+
+    """
+
+  io.save("mews.txt", mews)
+  expect liftdiff("replay mews.txt") == 1
+  expect Stdout.out == """
+    mews.txt: they disagree at 0:01.0, on call 3 of 4
+
+    Building: mews, floors 0 to 4
+      car A holds 4, starts at floor 1 and serves 0-1
+      car B holds 1, starts at floor 0 and serves 0,2-4
+    Fault in the old dispatcher: overfill (a full car is thought to have one more seat)
+
+    Passengers:
+      who  calls at  floors  old wait  new wait
+      Ann    0:00.0  0 to 4     0.0 s     0.0 s
+      Bo     0:00.0  1 to 0     0.0 s     0.0 s
+      Cy     0:01.0  2 to 0    25.0 s    25.0 s
+      Di     0:02.0  0 to 1     5.2 s    14.1 s
+
+    At first, both runs are the same:
+      0:00.0  car B is sent for Ann
+      0:00.0  car A is sent for Bo
+      0:00.0  Bo gets on car A at floor 1
+      0:00.0  Ann gets on car B at floor 0
+
+    At 0:01.0 they disagree about Cy, who is going from floor 2 to floor 0:
+      car  where                load    stops  old cost  new cost
+      A    floor 1, going down  1 of 4  0             -         -
+      B    floor 0, going up    1 of 1  4            37         -  <- old
+      The old one sends car B, and the new one holds the call.
+      Only the old one thinks that car B can take the call.
+
+    From then on:
+              with the old dispatcher        with the new dispatcher
+      0:01.0  car B is sent for Cy           Cy's call is held
+      0:02.0  car A is sent for Di
+      0:07.0  Bo gets off car A at floor 0   Bo gets off car A at floor 0
+      0:07.1                                 Cy's call is held
+      0:07.2  Di gets on car A at floor 0
+      0:14.2  Di gets off car A at floor 1
+      0:16.0  Ann gets off car B at floor 4  Ann gets off car B at floor 4
+      0:16.1                                 car B is sent for Cy
+      0:16.1                                 car A is sent for Di
+      0:16.1                                 Di gets on car A at floor 0
+      0:23.1                                 Di gets off car A at floor 1
+      0:26.0  Cy gets on car B at floor 2    Cy gets on car B at floor 2
+      0:36.0  Cy gets off car B at floor 0   Cy gets off car B at floor 0
+
+    """
+}
+
+test "a shrunken case keeps its building, and replays with no other file" {
+  loft = """
+    building loft
+    top 3
+    height 3
+    speed 1
+    acceleration 0.5
+    doors 2
+    rush 4
+    car 4 2 0-2
+    car 2 2 2-3
+    fault zone-blind
+    5 2 3
+    30 0 1
+    31 3 2
+
+    """
+
+  io.save("loft.txt", loft)
+  expect liftdiff("shrink loft.txt --save small.txt") == 1
+  expect Stdout.out == """
+    loft.txt: they disagree at 0:05.0, on call 1 of 3
+    Shrunk to 1 passenger.
+
+    Building: loft, floors 0 to 3
+      car A holds 4, starts at floor 2 and serves 0-2
+      car B holds 2, starts at floor 2 and serves 2-3
+    Fault in the old dispatcher: zone-blind (a car is thought to serve any destination)
+
+    Passengers:
+      who  calls at  floors  old wait  new wait
+      Ann    0:00.0  2 to 3     0.0 s     0.0 s
+
+    At 0:00.0 they disagree about Ann, who is going from floor 2 to floor 3:
+      car  where          load    stops  old cost  new cost
+      A    floor 2, idle  0 of 4  -            20         -  <- old
+      B    floor 2, idle  0 of 2  -            20        20  <- new
+      The old one sends car A, and the new one sends car B.
+      Only the old one thinks that car A can take the call.
+
+    From then on:
+              with the old dispatcher        with the new dispatcher
+      0:00.0  car A is sent for Ann          car B is sent for Ann
+      0:00.0  Ann gets on car A at floor 2   Ann gets on car B at floor 2
+      0:07.0  Ann gets off car A at floor 3  Ann gets off car B at floor 3
+
+    """
+
+  io.remove("loft.txt")
+  expect liftdiff("replay small.txt") == 1
+  expect Stdout.out == """
+    small.txt: they disagree at 0:00.0, on call 1 of 1
+
+    Building: loft, floors 0 to 3
+      car A holds 4, starts at floor 2 and serves 0-2
+      car B holds 2, starts at floor 2 and serves 2-3
+    Fault in the old dispatcher: zone-blind (a car is thought to serve any destination)
+
+    Passengers:
+      who  calls at  floors  old wait  new wait
+      Ann    0:00.0  2 to 3     0.0 s     0.0 s
+
+    At 0:00.0 they disagree about Ann, who is going from floor 2 to floor 3:
+      car  where          load    stops  old cost  new cost
+      A    floor 2, idle  0 of 4  -            20         -  <- old
+      B    floor 2, idle  0 of 2  -            20        20  <- new
+      The old one sends car A, and the new one sends car B.
+      Only the old one thinks that car A can take the call.
+
+    From then on:
+              with the old dispatcher        with the new dispatcher
+      0:00.0  car A is sent for Ann          car B is sent for Ann
+      0:00.0  Ann gets on car A at floor 2   Ann gets on car B at floor 2
+      0:07.0  Ann gets off car A at floor 3  Ann gets off car B at floor 3
+
+    """
+}
+
+test "a passenger whom no car serves is refused by line number" {
+  io.save("across.txt", annex + "0 0 7\n5 3 8\n")
+  expect liftdiff("{each("replay", "shrink")} across.txt") == 2 and Stdout.out == ""
+  expect has_logged("across.txt, line 11: no car serves both floors")
+}

@@ -1,11 +1,12 @@
 // Tells a disagreement as a timeline that forks where the dispatchers part.
 import unicode
+import ./building { Building }
 import ./comparison { Comparison, Disagreement }
 import ./dispatch { Answer, Status }
 import ./event { Event }
 import ./passenger { Passenger }
 import ./scenario { Scenario }
-import ./wording { car_letter, clock, person, seconds }
+import ./wording { car_letter, clock, floor_ranges, person, seconds }
 
 pub fn tell(scenario: Scenario, runs: Comparison, found: Disagreement) -> Text {
   passengers = scenario.passengers
@@ -21,11 +22,25 @@ pub fn tell(scenario: Scenario, runs: Comparison, found: Disagreement) -> Text {
 }
 
 fn setting(scenario: Scenario) -> Text {
-  building = scenario.building
-  var text = "Building: {building.name}, floors 0 to {building.top_floor}, "
-    + "{building.cars.size} cars for {building.cars[0].seats} people each, all starting at floor 0\n"
+  var text = introduce(scenario.building)
   if scenario.fault is some(fault) {
     text.add("Fault in the old dispatcher: {fault.spelling()} ({fault.summary})\n")
+  }
+
+  text
+}
+
+fn introduce(building: Building) -> Text {
+  heading = "Building: {building.name}, floors 0 to {building.top_floor}"
+  if building.is_built_in() {
+    return "{heading}, {building.cars.size} cars for {building.cars[0].seats} people each, "
+      + "all starting at floor 0\n"
+  }
+
+  var text = "{heading}\n"
+  for index, car in building.cars {
+    text.add("  car {car_letter(index)} holds {car.seats}, starts at floor {car.start} ")
+    text.add("and serves {floor_ranges(car.floors)}\n")
   }
 
   text
