@@ -1,7 +1,7 @@
 import cli
 import io
 import system
-import ./building { Site }
+import ./building { Building, Site }
 import ./comparison { Comparison, Disagreement, OutOfStep, Unrepeatable }
 import ./case_file { BadLine }
 import ./description { BadDescription }
@@ -22,7 +22,8 @@ type Command =
   | shrink(file: cli.File, Shrink)  // run a case file, and shrink its disagreement
 
 data Compare {
-  building: Site = :office,
+  building: Site?,           // a built-in building, which is the office if none is given
+  building_file: cli.File?,  // a file that describes your own building
   traffic: Pattern = :morning,
   passengers: u32 = 200,  // how many in each run
   seed: u32 = 1,          // the first run's seed
@@ -30,6 +31,8 @@ data Compare {
   fault: Fault?,          // a bug to switch on in the old dispatcher
   save: cli.File?,        // where to write the shrunken case
 }
+  where building is none or building_file is none,
+    "give --building or --building-file, but not both"
 
 data Shrink {
   save: cli.File?,  // where to write the shrunken case
@@ -108,8 +111,8 @@ fn run(command: Command) -> Outcome {
 }
 
 fn compare_traffic(options: Compare) -> Outcome {
-  Compare { building: site, traffic: pattern, fault, .. } = options
-  building = site.building()
+  Compare { traffic: pattern, fault, .. } = options
+  building = chosen_building(options)
   for offset in 0..options.runs {
     seed = Int(options.seed) + offset
     passengers = traffic.generate(building, pattern, options.passengers, seed)
@@ -123,6 +126,20 @@ fn compare_traffic(options: Compare) -> Outcome {
   :agreed
 }
 
+fn chosen_building(options: Compare) -> Building {
+  path = options.building_file?.path() else return (options.building else Site.office).building()
+  scenario = read_case(path)
+  if scenario.fault is not none or not scenario.passengers.is_empty() {
+    fail bad_input("{path}: a building file can't have a fault or passengers")
+  }
+
+  if would_overwrite(options.save?.path(), path) {
+    fail bad_input("--save would overwrite the building file")
+  }
+
+  scenario.building
+}
+
 fn replay(path: Path) -> Outcome {
   scenario = read_case(path)
   runs = compare_and_say("{path}", scenario)
@@ -133,16 +150,18 @@ fn replay(path: Path) -> Outcome {
 
 fn shrink_file(path: Path, save: Path?) -> Outcome {
   scenario = read_case(path)
-  if save is some(output) {
-    is_input = io.is_same_file(path, output) catch e { fail bad_input("can't save {e.unquoted()}") }
-    if is_input {
-      fail bad_input("--save would overwrite the file that's being shrunk")
-    }
+  if would_overwrite(save, path) {
+    fail bad_input("--save would overwrite the file that's being shrunk")
   }
 
   found = compare_and_say("{path}", scenario).disagreement else return :agreed
   shrink_and_tell("{path}", scenario, found, save)
   :disagreed
+}
+
+fn would_overwrite(save: Path?, input: Path) -> Bool {
+  output = save else return false
+  io.is_same_file(input, output) catch e { fail bad_input("can't save {e.unquoted()}") }
 }
 
 fn read_case(path: Path) -> Scenario {
