@@ -31,8 +31,6 @@ data Compare {
   fault: Fault?,          // a bug to switch on in the old dispatcher
   save: cli.File?,        // where to write the shrunken case
 }
-  where building is none or building_file is none,
-    "give --building or --building-file, but not both"
 
 data Shrink {
   save: cli.File?,  // where to write the shrunken case
@@ -128,6 +126,10 @@ fn compare_traffic(options: Compare) -> Outcome {
 
 fn chosen_building(options: Compare) -> Building {
   path = options.building_file?.path() else return (options.building else Site.office).building()
+  if options.building is not none {
+    fail bad_input("give --building or --building-file, but not both")
+  }
+
   scenario = read_case(path)
   if scenario.fault is not none or not scenario.passengers.is_empty() {
     fail bad_input("{path}: a building file can't have a fault or passengers")
