@@ -1,7 +1,7 @@
 // The old simulator shares no code with the new one but the motion model. These tests compare whole
 // logs, so they cover each car's cost and each door, as well as the assignments.
-import ./building { Floor, Site }
-import ./helpers { World, annex, expect_everybody_served, passengers_of }
+import ./building { CarPlan, Floor, Site }
+import ./helpers { World, annex, expect_everybody_served, floors_from, passengers_of }
 import ./motion_model { MotionModel }
 import ./simulator
 import ./traffic { Pattern }
@@ -14,6 +14,48 @@ test "old and new agree in any small building" (world: World) {
 test "old and new agree on every pattern in every building, and everybody arrives" {
   building = each(Site.all).building()
   passengers = traffic.generate(building, each(Pattern.all), 60, 1)
+  log = simulator.run(building, passengers)
+  expect run(building, passengers, none) == log
+  expect_everybody_served(building, passengers, log)
+}
+
+// A run that's stopped as unsafe, overdue or stalled would fail these.
+test "old and new agree at each end of each figure that a description allows" {
+  building = Building {
+    ..annex(),
+    top_floor: 2,
+    cars: [
+      CarPlan { seats: each(1, 100), start: 2, floors: [0, 1, 2] },
+      CarPlan { seats: 1, start: 0, floors: [0, 2] },
+    ],
+    floor_height: each(2000, 10_000),
+    max_speed: each(10, 1000),
+    acceleration: each(1, 20),
+    door_ticks: each(1, 600),
+  }
+
+  passengers = passengers_of([(0, 1, 0), (0, 0, 2), (0, 2, 1), (1, 0, 1)])
+  log = simulator.run(building, passengers)
+  expect run(building, passengers, none) == log
+  expect_everybody_served(building, passengers, log)
+}
+
+test "old and new agree with 26 cars, on floors so close that braking takes many of them" {
+  cars = List.filled_by(26, index => {
+    CarPlan { seats: 1, start: 63, floors: [0] + floors_from(1 + 2 * index, 63) }
+  })
+
+  building = Building {
+    ..annex(),
+    top_floor: 63,
+    cars,
+    floor_height: 2000,
+    max_speed: 1000,
+    acceleration: each(1, 20),
+    rush: 1000,
+  }
+
+  passengers = traffic.generate(building, :lunch, 40, 1)
   log = simulator.run(building, passengers)
   expect run(building, passengers, none) == log
   expect_everybody_served(building, passengers, log)
