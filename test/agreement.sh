@@ -11,3 +11,15 @@ done
 
 "$PROGRAM" compare --building tower --passengers 20000 > output
 grep -q 'they agree on 20,000 calls' output
+
+# The largest building that can be described, in its busiest rush. Each car has a zone of its own.
+printf '%s\n' 'building largest' 'top 63' 'height 10' 'speed 10' 'acceleration 2' 'doors 3' \
+  'rush 1000' > largest
+for lowest in $(seq 1 2 51); do
+  echo "car 100 63 0,$lowest-63" >> largest
+done
+
+for traffic in morning lunch evening quiet crowds; do
+  "$PROGRAM" compare --building-file largest --traffic $traffic --passengers 2000 > output
+  grep -q 'they agree on 2,000 calls' output
+done
