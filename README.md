@@ -10,6 +10,7 @@ Building needs cargo, but no crates. Keep out/liftdiff.foreign beside the progra
 
     out/liftdiff compare --building tower --traffic lunch --runs 20   # They agree.
     out/liftdiff compare --fault beeline --save case.txt              # They don't.
+    out/liftdiff compare --building-file annex.txt  # Use a building of your own.
     out/liftdiff replay case.txt                    # Run a case file as it is.
     out/liftdiff shrink case.txt --save small.txt   # Shrink one, such as traffic that you recorded.
 
@@ -44,15 +45,44 @@ Its case.txt is below. Delete a passenger's line, or the fault's, and the replay
     0 3 0
     1 0 3
 
-A run of 200 passengers takes a few hundredths of a second, and shrinking takes from that to about
-fifteen seconds. Half a million passengers take about a minute and 3 GB.
+In a built-in building, a run of 200 passengers takes a few hundredths of a second, and shrinking
+takes from that to about fifteen seconds. Half a million passengers take about a minute and 3 GB.
+
+## Your own building
+A case file may describe its building:
+
+    building annex   # ASCII letters, digits and hyphens; not a built-in name
+    top 9            # top floor, 1 to 63
+    height 3.5       # of a floor, 2.00 to 10.00 m
+    speed 2.5        # 0.10 to 10.00 m/s
+    acceleration 1   # 0.1 to 2.0 m/s²
+    doors 3          # door time, 0.1 to 60.0 s
+    rush 24          # calls a minute, 1 to 1000
+    car 8 0 0-5      # seats (1 to 100), starting floor, floors served
+    car 12 9 0,6-9
+
+These lines follow `building` in any order, before any passenger. Each is needed once, but there are
+1 to 26 `car` lines, lettered in order. A figure may have as many decimals as its limits show. A car
+serves at least two floors, none above the top, and starts on one of them. Some car serves floor 0.
+Nobody changes cars, so one car has to serve both of a passenger's floors. A file that breaks a rule
+is refused with exit code 2, and the message gives the line or says what's missing.
+
+`compare --building-file FILE` generates traffic among the trips that some car serves. FILE can't
+have a fault or passengers, and you can't give `--building` too, or `--save` over FILE. Shrinking
+leaves the building as it is, and a saved case holds the whole description.
+
+Every tick of every moving car is simulated, so slow cars in a tall shaft take longer. At 0.1 m/s
+with 64 floors of 10 m, 200 passengers take up to half a minute. Shrinking runs the case again for
+each thing that it tries. With 16 cars of 20 seats, `overfill` shrinks in about six seconds, but
+with 26 cars of 100 seats, where it first shows on call 1,141, it hadn't finished after a quarter of
+an hour.
 
 ## The policy
 Passengers key in their destination when they call. A car sweeps one way for as long as somebody
-needs it further on, and stops only for people who are going its way. For each car with room, a call
-costs:
+needs it further on, and stops only for people who are going its way. For each car that serves both
+floors and has room, a call costs:
 
-- 2 for each floor that the car travels until it's at the caller's floor, going their way
+- 2 for each floor, served or not, that the car travels until it's at the caller's, going their way
 - 5 for each floor that it already has to stop at
 - 10 for each stop that the call adds
 
@@ -60,7 +90,10 @@ The floors are an estimate. It takes a car to its furthest stop before it turns,
 turns sooner if that stop is for somebody whom it has yet to fetch.
 
 The cheapest car is sent. A tie goes to the lighter load, and then to the first letter. If every car
-is full, the call is held until somebody gets off, and later calls wait behind it.
+that serves the trip is full, the call is held, and later calls wait behind it. It's tried again
+whenever anybody gets off any car.
+
+The built-in buildings' cars all start at floor 0, and serve every floor.
 
 | `--building` | Floors | Cars | People in a car | Speed | Calls a minute in a rush |
 |-|-|-|-|-|-|
@@ -79,18 +112,20 @@ floors).
 | load-blind | A tie on cost ignores the cars' loads. |
 | overfill | A full car is thought to have one more seat. |
 | beeline | A busy car is priced as if it could turn round at once. |
-| short-mask | Stops above floor 15 are forgotten, which only matters in the tower. |
+| short-mask | Stops above floor 15 are forgotten, which only matters in a tall building, such as the tower. |
 | deaf-top | A call from the top floor is never answered. |
+| zone-blind | A car is thought to serve any destination, which only matters if some car skips a floor. |
 
 ## How far to trust it
 Nothing is proved about the Rust, and the proofs suppose that calls to it return. They don't rule
 out a panic, in either language.
 
-**Proved,** of the new dispatcher and simulator:
+**Proved,** of the new dispatcher and simulator, in any building:
 - The dispatcher is told each car's real floor, heading, load and stops. Each cost is the policy's,
-  with the estimate counted a floor at a time. It sends the cheapest car with room, breaks ties as
-  above, and holds a call only when every car is full.
-- No car has more bookings than seats, or aims for a floor that isn't there.
+  with the estimate counted a floor at a time. Of the cars that serve the trip and have room, it
+  sends the cheapest, and breaks ties as above. It holds a call only when there's no such car.
+- No car is sent for a trip unless it serves both floors.
+- No car has more bookings than its own seats, or aims for a floor that isn't there.
 - A car never chooses to rest while it has a booking, or to pass a stop at which somebody is due.
   Each move or turn brings it closer to the next stop of every one of its passengers, and a new
   booking never sets them back.
@@ -109,6 +144,8 @@ out a panic, in either language.
 - A shrunken case was run through both simulators and seen to disagree. It was also run without each
   passenger in turn, and seen to agree. That's the case that's told and saved. That a later replay
   gives the same answer depends on the Rust, and is only tested, as is that shrinking ends.
+- Every passenger who is generated, or left after shrinking, has a car that serves both of their
+  floors. Shrinking leaves the building and the fault as they are.
 - The exit code is never 0 after a disagreement, never 1 without a story, and neither if a
   comparison was stopped or its output couldn't be written. Every story is made from a real
   comparison of the passengers in it, but its wording, and that it's printed, are only tested.
@@ -127,10 +164,11 @@ out a panic, in either language.
 A case file is also read back and compared before it's saved, and a difference is a panic.
 
 **Only tested:**
-- That the dispatchers agree, in every building and pattern and in generated small buildings, with
-  ties and full cars.
+- That the dispatchers agree, with ties and full cars: in every built-in building and pattern, in
+  generated small buildings with zones, and at the limits of a description.
 - That every fault is caught, and that its saved case disagrees when it's replayed and agrees without
   any one passenger.
-- That the passengers who are compared are those that the options or the file ask for.
+- That the building and the passengers that are compared are those that the options or the file ask
+  for, that each car starts on its own floor, and that a bad description is refused.
 - How long doors and flights take, the traffic, the case files' format, the story, and all of the
   Rust.
