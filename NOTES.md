@@ -1,12 +1,15 @@
 # Notes
 
 ## Open questions about the spec
-- **May a `--building-file` just name a built-in building?** Taken as yes, since a case file may,
-  and the ticket only refuses a fault or passengers there.
-- **Is `3-3` a rising range?** Taken as no, so it's refused. Write `3`.
-- **How is traffic spread over the trips that are served?** Taken as keeping each pattern's shares
-  from and to the lobby. Any other group starts at any served floor with equal odds, and each person
-  goes to any floor that a car can take them to from there.
+- **What if only cars that are out of service serve a trip?** Its passenger would wait forever,
+  against rule 2. So a car that's out is taken to serve no trip. A case file with such a passenger is
+  refused with exit code 2 and their line, and `compare` generates traffic among the trips that are
+  left. A seed then gives other passengers than it does with every car in service.
+- **What if no car in service serves the lobby?** Taken as allowed. Every group then starts at any
+  served floor, whatever the pattern's shares.
+- **May every car be out?** Only with no passengers. Otherwise it's refused with exit code 2.
+- **May `--out-of-service` be given twice?** Taken as no, like a second line. Other options take
+  their last value, but here that would put a car back in service without a word.
 
 ## Rules that must always hold
 They hold in every building, built in or described.
@@ -20,7 +23,10 @@ They hold in every building, built in or described.
 6. A shrunken case still shows the disagreement when I replay it.
 7. If I remove any one passenger from a shrunken case, the disagreement disappears.
 8. The new dispatcher never sends a car for a trip that it doesn't serve.
-9. No generated or shrunken case has a passenger whom no car serves.
+9. No generated or shrunken case has a passenger whom no car in service serves.
+10. A car that's out of service is never sent, whatever the fault, and never moves.
+11. With no car out of service, every answer and every saved case is as it was before cars could be
+    taken out.
 
 ## Other rules
 - Only the assignment is compared: which car, or that the call is held. A different cost isn't a
@@ -38,7 +44,11 @@ They hold in every building, built in or described.
 - A call is held while every car that serves it is full, and later calls wait behind it even if
   their own cars are free. It's tried again, with another timeline entry, whenever anybody gets off
   any car.
-- "With a car full" counts only the cars that serve the call.
+- "Tied" and "with a car full" count only the cars in service that serve the call.
+- Traffic keeps each pattern's shares from and to the lobby. Any other group starts at any served
+  floor with equal odds, and each person goes to any floor that a car can take them to from there.
+- While the cars in service still serve every trip that the building does, a seed gives the same
+  passengers as it does with no car out.
 - A car with nothing to do stays where it is.
 - Calls come on whole seconds, and those in the same second are answered in the order listed.
 - A car that has been sent is never swapped for another.
@@ -53,11 +63,14 @@ They hold in every building, built in or described.
 - A case file names its building before its passengers. They may be in any order of time, up to
   second 10^15, and `#` starts a comment.
 - A description ends at the first passenger, and what it lacks is reported there, or at the end of
-  the file. A `fault` line may come anywhere.
+  the file. A `fault` or `out-of-service` line may come anywhere.
+- The cars that are out have no spaces among them. A saved case and a story list them in order.
+- A `--building-file` may just name a built-in building.
 - A figure has no sign, and a point in it needs a digit on each side. Trailing zeros count as
-  decimals. Floors served have no spaces among them.
+  decimals. Floors served have no spaces among them, and `3-3` isn't a rising range.
 - Capitals matter in a building's name, so `Office` isn't built in.
-- Shrinking leaves the building as it is. A saved case has its whole description, without comments.
+- Shrinking leaves the building as it is, with the same cars out. A saved case has its whole
+  description, without comments.
 - People are named in the order that they call, so names change when a case is shrunk.
 - A shrunken case has no passenger to spare, but it may not be the smallest case there is.
 - If a disagreement doesn't come back when the same passengers are run again, no case is told or
