@@ -12,6 +12,7 @@ pub data CarPlan {
   seats: Positive,
   start: Floor,
   floors: List<Floor>,  // those that it serves, from the lowest up
+  is_in_service: Bool = true,
 }
   where floors.size >= 2
     and floors.has(start)
@@ -68,7 +69,10 @@ pub fn Site.building(self) -> Building {
   // The simulators get the building that the story and the case file speak of.
   claim result.name == @name and result.rush == @rush
   claim result.top_floor == @top_floor and result.cars.size == @cars
-  claim every car in result.cars { car.seats == @capacity and car.start == 0 }
+  claim every car in result.cars {
+    car.seats == @capacity and car.start == 0 and car.is_in_service
+  }
+
   claim every car in result.cars {
     every floor in 0..=@top_floor { car.floors.has(floor) }
   }

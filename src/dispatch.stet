@@ -25,9 +25,10 @@ pub fn assign(cars: [Status], plans: [CarPlan], trip: Trip) -> Answer {
     == every index, car in cars { not is_eligible(car, plans[index], trip) }
   claim if result.car is some(sent) { is_best(cars, plans, trip, sent) }
 
-  // A car is never sent if it's full, or to a floor that it doesn't serve.
+  // A car is never sent if it's out of service or full, or to a floor that it doesn't serve.
   claim if result.car is some(sent) {
     sent < cars.size
+      and plans[sent].is_in_service
       and cars[sent].load < plans[sent].seats
       and plans[sent].floors.has(trip.from)
       and plans[sent].floors.has(trip.to)
@@ -59,9 +60,13 @@ fn can_take(car: Status, plan: CarPlan, trip: Trip) -> Bool {
   car.load < plan.seats and trip.is_served_by(plan)
 }
 
-// The car serves both floors, and has a seat. This is kept apart from `can_take`, to judge it.
+// The car is in service, serves both floors and has a seat. This is kept apart from `can_take`, to
+// judge it.
 spec fn is_eligible(car: Status, plan: CarPlan, trip: Trip) -> Bool {
-  plan.floors.has(trip.from) and plan.floors.has(trip.to) and car.load < plan.seats
+  plan.is_in_service
+    and plan.floors.has(trip.from)
+    and plan.floors.has(trip.to)
+    and car.load < plan.seats
 }
 
 // The cheapest eligible car wins. A tie goes to the lighter load, and then to the first car.

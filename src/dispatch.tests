@@ -59,6 +59,14 @@ test "a car that lacks either floor is passed over, even if that holds the call"
     == Answer { costs: [none, none], car: none }
 }
 
+test "a car that's out of service is passed over, even if that holds the call" {
+  var plans = eight_seaters(2)
+  plans[0].is_in_service = false
+  expect assign([idle(0), idle(11)], plans, lobby_to_five) == Answer { costs: [none, 42], car: 1 }
+  expect assign([idle(0), busy(0, :up, 8, [5])], plans, lobby_to_five)
+    == Answer { costs: [none, none], car: none }
+}
+
 test "a cost counts the floors that a car passes without serving them" {
   express = CarPlan { seats: 8, start: 11, floors: [0, 5, 11] }
   expect assign([idle(11)], [express], lobby_to_five).costs == [42]

@@ -86,8 +86,17 @@ pub fn World.passengers(self) -> List<Passenger> {
   passengers
 }
 
-// Reads a log as a passenger would: everybody is sent one car that serves their floors, gets on it
-// and gets off it, in that order and never before they call. No car has more riders than it holds.
+// Takes out each car whose bit is set in `out`, and leaves out the passengers who'd have no car.
+pub fn World.with_outage(self, out: u8) -> (Building, List<Passenger>) {
+  var building = @building()
+  for index, edit car in building.cars { car.is_in_service = (out >> index) & 1 == 0 }
+  passengers = @passengers().filter(passenger => passenger.trip.is_served_in(building))
+  (building, passengers)
+}
+
+// Reads a log as a passenger would: everybody is sent one car in service that serves their floors,
+// gets on it and gets off it, in that order and never before they call. No car has more riders than
+// it holds.
 pub fn expect_everybody_served(building: Building, passengers: [Passenger], log: [Event]) {
   var stages = List.filled(passengers.size, 0), sent = List.filled(passengers.size, 0)
   var riders = List.filled(building.cars.size, 0)
@@ -99,8 +108,8 @@ pub fn expect_everybody_served(building: Building, passengers: [Passenger], log:
         expect stage == 0
         sent[event.passenger] = answer.car else continue
         Trip { from, to } = passengers[event.passenger].trip
-        floors = building.cars[sent[event.passenger]].floors
-        expect floors.has(from) and floors.has(to)
+        CarPlan { floors, is_in_service, .. } = building.cars[sent[event.passenger]]
+        expect is_in_service and floors.has(from) and floors.has(to)
       }
       :boarded(car) => {
         riders[car] += 1

@@ -46,7 +46,7 @@ pub fn run(
 
 fn old_duty(car: &CarPlan) -> Duty {
     let floors = car.floors.iter().fold(0, |floors, &floor| floors | dispatch::bit(floor));
-    Duty { seats: car.seats, floors }
+    Duty { seats: car.seats, floors, in_service: car.is_in_service }
 }
 
 fn old_fault(fault: Fault, building: &Building) -> dispatch::Fault {

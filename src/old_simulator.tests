@@ -11,6 +11,36 @@ test "old and new agree in any small building" (world: World) {
   expect run(building, passengers, none) == simulator.run(building, passengers)
 }
 
+test "old and new agree with any cars out of service, and everybody arrives" (
+  world: World,
+  out: u8,
+) {
+  (building, passengers) = world.with_outage(out)
+  log = simulator.run(building, passengers)
+  expect run(building, passengers, none) == log
+  expect_everybody_served(building, passengers, log)
+}
+
+test "an old car that's out of service is never priced, sent or moved, whatever the fault" (
+  world: World,
+  out: u8,
+  fault: Fault?,
+) {
+  (building, passengers) = world.with_outage(out)
+  var shown = List<Step>()
+  log = OldSimulator.run(building, passengers, fault, steps => shown.extend(steps))
+  for index, car in building.cars {
+    if car.is_in_service { continue }
+    for event in log {
+      :decided(_, answer) = event.what else continue
+      expect answer.car != index and answer.costs[index] is none
+    }
+
+    parked = building.height_of(car.start)
+    expect shown.all(step => step.car != index or (step.height, step.speed) == (parked, 0))
+  }
+}
+
 test "old and new agree on every pattern in every building, and everybody arrives" {
   building = each(Site.all).building()
   passengers = traffic.generate(building, each(Pattern.all), 60, 1)

@@ -20,13 +20,16 @@ pub fn Trip.fits(self, building: Building) -> Bool {
   max(@from, @to) <= building.top_floor
 }
 
+// A car that's out of service serves no trip.
 pub fn Trip.is_served_by(self, car: CarPlan) -> Bool {
-  car.floors.has(@from) and car.floors.has(@to)
+  car.is_in_service and car.floors.has(@from) and car.floors.has(@to)
 }
 
 // Nobody changes cars, so one car has to serve the whole trip.
 pub fn Trip.is_served_in(self, building: Building) -> Bool {
-  claim result == any car in building.cars { car.floors.has(@from) and car.floors.has(@to) }
+  claim result == any car in building.cars {
+    car.is_in_service and car.floors.has(@from) and car.floors.has(@to)
+  }
 
   building.cars.any(car => @is_served_by(car))
 }
@@ -39,7 +42,7 @@ pub fn Passenger.call_tick(self) -> Int {
   @second * ticks_per_second
 }
 
-// Each passenger has a car that serves both of their floors.
+// Each passenger has a car in service that serves both of their floors.
 pub spec fn are_served(building: Building, passengers: [Passenger]) -> Bool {
   every passenger in passengers { passenger.trip.is_served_in(building) }
 }

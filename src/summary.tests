@@ -20,4 +20,12 @@ test "a full car only counts for the calls that it serves" {
     .starts_with("they agree on 4 calls (0 tied, 1 with a car full, 0 held)")
 }
 
+test "a car that's out of service is neither tied nor full" {
+  var building = Site.flats.building()
+  building.cars[0].is_in_service = false
+  passengers = passengers_of([(0, 0, 1)])
+  expect agreement(building, passengers, simulator.run(building, passengers))
+    .starts_with("they agree on 1 call (0 tied, 0 with a car full, 0 held)")
+}
+
 expect incident(:overdue(2017, 1, 2)) == "at 3:21.7, car B is overdue to deliver Cy"

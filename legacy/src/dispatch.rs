@@ -65,6 +65,7 @@ pub struct Duty {
     pub seats: i64,
     /// Bit n is set if it serves floor n.
     pub floors: u64,
+    pub in_service: bool,
 }
 
 pub struct Dispatcher {
@@ -96,7 +97,7 @@ impl Dispatcher {
 
     fn cost(&self, car: &Status, duty: Duty, call: Call) -> Option<i64> {
         let needed = bit(call.from) | if self.has(Fault::ZoneBlind) { 0 } else { bit(call.to) };
-        if duty.floors & needed != needed {
+        if !duty.in_service || duty.floors & needed != needed {
             return None;
         }
         let seats = duty.seats + i64::from(self.has(Fault::Overfill));
@@ -141,7 +142,8 @@ mod tests {
     use super::*;
 
     fn dispatcher() -> Dispatcher {
-        Dispatcher { duties: vec![Duty { seats: 2, floors: u64::MAX }; 3], fault: None }
+        let duty = Duty { seats: 2, floors: u64::MAX, in_service: true };
+        Dispatcher { duties: vec![duty; 3], fault: None }
     }
 
     fn car(floor: i64, heading: i64, load: i64, stops: &[i64]) -> Status {
@@ -213,6 +215,14 @@ mod tests {
         blind.duties[1].floors = bit(1) | bit(5);
         let answer = blind.assign(&[car(1, UP, 0, &[]); 2], Call { from: 0, to: 5 });
         assert_eq!(answer.costs, [Some(22), None]);
+    }
+
+    #[test]
+    fn a_car_that_is_out_of_service_has_no_cost() {
+        let mut short = dispatcher();
+        short.duties[0].in_service = false;
+        let answer = short.assign(&[car(0, UP, 0, &[]); 2], Call { from: 0, to: 5 });
+        assert_eq!((answer.costs, answer.car), (vec![None, Some(20)], Some(1)));
     }
 
     #[test]

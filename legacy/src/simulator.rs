@@ -194,7 +194,8 @@ mod tests {
             };
             format!("{} {verb} {}", event.tick, event.passenger)
         };
-        let dispatcher = Dispatcher { duties: vec![Duty { seats, floors: u64::MAX }], fault: None };
+        let duty = Duty { seats, floors: u64::MAX, in_service: true };
+        let dispatcher = Dispatcher { duties: vec![duty], fault: None };
         let log = run(&building, &dispatcher, &passengers, |_, _, _, _| Ok::<_, ()>(()));
         log.unwrap().iter().map(line).collect()
     }
