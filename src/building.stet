@@ -38,6 +38,8 @@ pub data Building {
 // A described building may not take a built-in one's name.
 pub fn Building.is_built_in(self) -> Bool { Site.from_name(@name) is not none }
 
+pub fn Building.has_car_in_service(self) -> Bool { @cars.any(car => car.is_in_service) }
+
 pub fn Building.height_of(self, floor: Floor) -> Int { floor * @floor_height }
 
 // The most ticks from sending a car until its passenger gets off. At worst the car goes up and down

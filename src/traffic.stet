@@ -15,6 +15,7 @@ pub table Pattern | from_lobby: Int | to_lobby: Int | group: Int | load: Int {
 }
 
 pub fn generate(building: Building, pattern: Pattern, count: Size, seed: Int) -> List<Passenger> {
+  require count == 0 or building.has_car_in_service()
   claim are_served(building, result)
 
   routes = List.filled_by(building.top_floor + 1, floor => floors_reached(building, floor))
@@ -23,7 +24,9 @@ pub fn generate(building: Building, pattern: Pattern, count: Size, seed: Int) ->
   var rng = random.new(seed), passengers = List<Passenger>(), second = 0
   while passengers.size < count {
     second += seconds_to_next_group(building, pattern, edit rng)
-    kind = choose_kind(pattern, edit rng)
+
+    // The lobby has no trips if all of its cars are out of service.
+    kind: Kind = if routes[0].is_empty() { :anywhere } else { choose_kind(pattern, edit rng) }
     from = match kind {
       :from_lobby => 0
       :to_lobby => choose_floor(routes[0], edit rng)

@@ -24,6 +24,40 @@ test "any small building gets as many passengers as were asked for, and can serv
   expect passengers.size == count and is_runnable(world.building(), passengers)
 }
 
+test "nobody is given a trip that only a car that's out of service serves" (
+  world: World,
+  out: u8,
+  pattern: Pattern,
+  count: u8,
+  seed: Int,
+) {
+  (building, _) = world.with_outage(out)
+  possible = if building.has_car_in_service() { count } else { 0 }
+  passengers = generate(building, pattern, possible, seed)
+  expect passengers.size == possible and is_runnable(building, passengers)
+}
+
+test "a seed gives the same passengers with a car out, if the others serve its trips" {
+  var zoned = annex()
+  zoned.cars.push(CarPlan { seats: 1, start: 7, floors: [0, 7] })
+  (whole, out) = each((office, 1), (zoned, 2))
+  var short = copy whole
+  short.cars[out].is_in_service = false
+  pattern = each(Pattern.all)
+  expect generate(short, pattern, 200, 1) == generate(whole, pattern, 200, 1)
+}
+
+test "with the lobby's only car out, people still travel between the other floors" {
+  cars: List<CarPlan> = [
+    CarPlan { seats: 1, start: 0, floors: [0, 2], is_in_service: false },
+    CarPlan { seats: 1, start: 2, floors: [2, 4] },
+  ]
+
+  passengers = generate(Building { ..annex(), cars }, each(Pattern.all), 200, 1)
+  expect Set.of(passengers.map(one => "{one.trip.from}>{one.trip.to}")).keys().sorted().join(" ")
+    == "2>4 4>2"
+}
+
 test "every trip that's served comes up, even one that's cut off from the lobby" {
   cars: List<CarPlan> = [
     CarPlan { seats: 1, start: 0, floors: [0, 2] },
