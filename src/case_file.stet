@@ -2,6 +2,7 @@
 import ./building { Building, Site }
 import ./description { BadDescription, Description }
 import ./old_simulator { Fault }
+import ./outage { BadList }
 import ./passenger { Passenger, Trip }
 import ./scenario { Scenario }
 
@@ -16,15 +17,21 @@ pub table Problem | message: Str {
   going_nowhere   | "the two floors are the same"
   unserved        | "no car serves both floors"
   described_late  | "the building has to be described before any passenger"
+  repeated_outage | "only one `out-of-service` line may be given"
+  stranded        | "every car that serves both floors is out of service"
 }
 
 pub data BadLine { number: Int, problem: Problem }
+
+pub data BadOutage { line: Int, list: BadList }
 
 pub fn format(scenario: Scenario) -> Text {
   claim parse(result) == scenario
 
   var text = "building {scenario.building.name}\n"
   if not scenario.building.is_built_in() { text.add(description.format(scenario.building)) }
+  out = outage.letters(scenario.building)
+  if not out.is_empty() { text.add("out-of-service {out.join(",")}\n") }
   if scenario.fault is some(fault) { text.add("fault {fault.spelling()}\n") }
   text.add("# second, from floor, to floor\n")
   for Passenger { second, trip } in scenario.passengers {
@@ -37,7 +44,7 @@ pub fn format(scenario: Scenario) -> Text {
   text
 }
 
-// Fails with a BadLine or a BadDescription.
+// Fails with a BadLine, a BadDescription or a BadOutage.
 pub fn parse(text: Str) -> Scenario {
   lines = text.trim_prefix("\u{feff}").lines()
   described_at =
@@ -50,11 +57,12 @@ pub fn parse(text: Str) -> Scenario {
 
   end = lines.size + 1
   draft.end_description(end)
-  building = draft.building else fail BadLine { number: end, problem: :no_building }
+  whole = draft.building else fail BadLine { number: end, problem: :no_building }
+  building = draft.apply_outage(whole)
   Scenario {
     building,
     fault: draft.fault,
-    passengers: draft.passengers.sorted_by(one => one.second),
+    passengers: draft.passengers.map(((_, passenger)) => passenger).sorted_by(one => one.second),
   }
 }
 
@@ -68,7 +76,8 @@ type Draft {
   description: Description? = none,  // until it ends, and becomes the building
   building: Building? = none,
   fault: Fault? = none,
-  passengers: List<Passenger> = [],
+  outage: (Int, Text)? = none,              // its line, and its list of cars
+  passengers: List<(Int, Passenger)> = [],  // each with its line, since the outage may come later
 }
 
 fn Draft.add(edit self, line: Int, words: [Str]) {
@@ -79,6 +88,10 @@ fn Draft.add(edit self, line: Int, words: [Str]) {
       if @fault is not none { fail Problem.repeated }
       @fault = Fault.all.first_where(fault => fault.spelling() == name) else fail Problem.bad_fault
     }
+    ["out-of-service", ..] => {
+      if @outage is not none { fail Problem.repeated_outage }
+      @outage = (line, words[1..].join(" "))
+    }
     [keyword, ..] if description.is_keyword(keyword) => {
       if @building is not none { fail Problem.described_late }
       edit so_far = @description else fail Problem.no_building
@@ -86,7 +99,7 @@ fn Draft.add(edit self, line: Int, words: [Str]) {
     }
     else => {
       @end_description(line)
-      @passengers.push(parse_passenger(@building else fail Problem.no_building, words))
+      @passengers.push((line, parse_passenger(@building else fail Problem.no_building, words)))
     }
   }
 }
@@ -103,6 +116,20 @@ fn Draft.name_building(edit self, line: Int, name: Str) {
 
 fn Draft.end_description(edit self, line: Int) {
   if @description.take() is some(whole) { @building = whole.finish(line) }
+}
+
+// This waits for the end of the file, since the line may come before the building or after the
+// passengers.
+fn Draft.apply_outage(self, whole: Building) -> Building {
+  (line, cars) = @outage else return whole
+  building = outage.take_out(whole, cars) catch list { fail BadOutage { line, list } }
+
+  // Somebody with no car to take them would wait forever.
+  for (number, passenger) in @passengers {
+    if not passenger.trip.is_served_in(building) { fail BadLine { number, problem: :stranded } }
+  }
+
+  building
 }
 
 fn parse_passenger(building: Building, words: [Str]) -> Passenger {

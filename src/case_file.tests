@@ -60,6 +60,44 @@ test "a fault may come before a description, or in the middle of it" {
     == Scenario { building: annex(), fault: :overfill, passengers: [] }
 }
 
+test "the cars that are out are written in order, between the building and the fault" {
+  building = outage.take_out(Site.office.building(), "D,A")
+  expect format(Scenario { building, fault: :last_tie, passengers: [] })
+    == "building office\nout-of-service A,D\nfault last-tie\n# second, from floor, to floor\n"
+}
+
+test "any cars that are out read back the same" (world: World, out: u8, fault: Fault?) {
+  (drawn, passengers) = world.with_outage(out)
+  building = Building { ..drawn, acceleration: 1 + world.acceleration % 20 }
+  scenario = Scenario { building, fault, passengers }
+  expect parse(format(scenario)) == scenario
+}
+
+test "an out-of-service line may come anywhere" {
+  var lines = "{annex_lines}0 0 7\n4 8 0".lines().map(line => "{line}")
+  lines.insert(each(0..=11), "out-of-service A  # new ropes")
+  var building = annex()
+  building.cars[0].is_in_service = false
+  expect parse(lines.join("\n"))
+    == Scenario { building, fault: none, passengers: passengers_of([(0, 0, 7), (4, 8, 0)]) }
+}
+
+fn outage_refusal(text: Str) -> (Int, BadList)? {
+  _ = parse(text) catch BadOutage(e) { return (e.line, e.list) }
+  none
+}
+
+test outage_refusal {
+  "building flats\nout-of-service B,A"        => none
+  "building flats\nout-of-service"            => (2, :not_letters)
+  "building flats\nout-of-service # B"        => (2, :not_letters)
+  "building flats\nout-of-service A B"        => (2, :not_letters)
+  "building flats\nout-of-service A, B"       => (2, :not_letters)
+  "building flats\n0 0 1\nout-of-service A,A" => (3, :repeated_car)
+  "out-of-service C\nbuilding flats"          => (1, :no_such_car)
+  "{annex_lines}out-of-service C"             => (10, :no_such_car)
+}
+
 test "a built-in building can't be described" {
   expect parse(annex_lines.replace("annex", "office")) fails BadDescription {
     line: 1,
@@ -103,4 +141,8 @@ test refusal {
   "building flats\n0 0 6"                    => (2, :bad_floor)
   "building flats\n0 6 0"                    => (2, :bad_floor)
   "building flats\n0 3 3"                    => (2, :going_nowhere)
+  "out-of-service A"                         => (2, :no_building)
+  "building flats\nout-of-service A\nout-of-service B" => (3, :repeated_outage)
+  "building flats\nout-of-service A,B\n0 0 1" => (3, :stranded)
+  "{annex_lines}9 0 5\n5 0 7\nout-of-service B" => (11, :stranded)
 }

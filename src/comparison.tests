@@ -95,6 +95,15 @@ test "a disagreement shrinks in any small building, and leaves it as it is" (
   _ = checked_smallest_case(Scenario { building, fault, passengers })
 }
 
+test "shrinking leaves the same cars out, and gives nobody a trip that only they serve" {
+  var building = annex()
+  building.cars.push(building.cars[1])
+  building.cars[0].is_in_service = false
+  passengers = passengers_of([(4, 9, 7), (30, 0, 8)])
+  small = checked_smallest_case(Scenario { building, fault: :last_tie, passengers })
+  expect small?.passengers == passengers_of([(0, 0, 6)])
+}
+
 // An old simulator that only breaks a tie wrongly if somebody else is going to call.
 type LooksAhead {}
 

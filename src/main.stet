@@ -3,7 +3,7 @@ import io
 import system
 import ./building { Building, Site }
 import ./comparison { Comparison, Disagreement, OutOfStep, Unrepeatable }
-import ./case_file { BadLine }
+import ./case_file { BadLine, BadOutage }
 import ./description { BadDescription }
 import ./old_simulator { Fault, Stalled, UnsafeStep }
 import ./scenario { Scenario }
@@ -135,6 +135,10 @@ fn chosen_building(options: Compare) -> Building {
     fail bad_input("{path}: a building file can't have a fault or passengers")
   }
 
+  if scenario.building.cars.any(car => not car.is_in_service) {
+    fail bad_input("{path}: a building file can't have an `out-of-service` line")
+  }
+
   if would_overwrite(options.save?.path(), path) {
     fail bad_input("--save would overwrite the building file")
   }
@@ -172,6 +176,7 @@ fn read_case(path: Path) -> Scenario {
     fail bad_input(match e {
       BadLine(bad) => "{path}, line {bad.number}: {bad.problem.message}"
       BadDescription(bad) => "{path}, line {bad.line}: {bad.flaw.message()}"
+      BadOutage(bad) => "{path}, line {bad.line}: {bad.list.message}"
     })
   }
 }

@@ -478,3 +478,42 @@ test "compare won't overwrite its building file" {
   expect liftdiff("compare --building-file annex.txt {fault} --save ./annex.txt") == 2
   expect Stdout.out == "" and io.read_text("annex.txt") == annex
 }
+
+test "a case file takes a car out of service, even after its passengers" {
+  ward = """
+    building hospital
+    0 0 3
+    0 0 5
+    1 4 0
+    2 0 2
+    3 6 1
+    out-of-service B  # new ropes
+    90 2 7
+
+    """
+
+  io.save("ward.txt", ward)
+  expect liftdiff("replay ward.txt") == 0
+  expect Stdout.out == """
+    ward.txt: they agree on 6 calls (2 tied, 2 with a car full, 1 held); longest wait 47.7 s
+
+    """
+}
+
+test "a letter that the building has no car for is refused by line number" {
+  io.save("bad.txt", "building flats\n# The flats have two cars.\nout-of-service C\n0 0 1\n")
+  expect liftdiff("replay bad.txt") == 2 and Stdout.out == ""
+  expect has_logged("bad.txt, line 3: the building has no such car")
+}
+
+test "a passenger whose only car is out of service is refused by line number" {
+  io.save("annex.txt", annex + "0 0 3\n5 0 7\nout-of-service B\n")
+  expect liftdiff("{each("replay", "shrink")} annex.txt") == 2 and Stdout.out == ""
+  expect has_logged("annex.txt, line 11: every car that serves both floors is out of service")
+}
+
+test "a building file can't take a car out of service" {
+  io.save("b.txt", each("building office\n", annex) + "out-of-service B\n")
+  expect liftdiff("compare --building-file b.txt") == 2 and Stdout.out == ""
+  expect has_logged("b.txt: a building file can't have an `out-of-service` line")
+}
