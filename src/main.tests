@@ -517,3 +517,126 @@ test "a building file can't take a car out of service" {
   expect liftdiff("compare --building-file b.txt") == 2 and Stdout.out == ""
   expect has_logged("b.txt: a building file can't have an `out-of-service` line")
 }
+
+test "a story says which car is out of service, and on which floor it stands" {
+  lines = """
+    building annex
+    out-of-service A
+    top 9
+    height 3.5
+    speed 2.5
+    acceleration 1
+    doors 3
+    rush 24
+    car 8 3 0-5
+    car 8 0 0-5
+    car 12 9 0,6-9
+    fault zone-blind
+    0 0 7
+    1 3 0
+
+    """
+
+  io.save("annex.txt", lines)
+  expect liftdiff("replay annex.txt") == 1
+  expect Stdout.out == """
+    annex.txt: they disagree at 0:00.0, on call 1 of 2
+
+    Building: annex, floors 0 to 9
+      car A holds 8, starts at floor 3 and serves 0-5
+      car B holds 8, starts at floor 0 and serves 0-5
+      car C holds 12, starts at floor 9 and serves 0,6-9
+    Out of service: A
+    Fault in the old dispatcher: zone-blind (a car is thought to serve any destination)
+
+    Passengers:
+      who  calls at  floors  old wait  new wait
+      Ann    0:00.0  0 to 7     0.0 s    15.2 s
+      Bo     0:01.0  3 to 0    25.4 s     6.8 s
+
+    At 0:00.0 they disagree about Ann, who is going from floor 0 to floor 7:
+      car  where                    load     stops  old cost  new cost
+      A    floor 3, out of service  0 of 8   -             -         -
+      B    floor 0, idle            0 of 8   -            20         -  <- old
+      C    floor 9, idle            0 of 12  -            38        38  <- new
+      The old one sends car B, and the new one sends car C.
+      Only the old one thinks that car B can take the call.
+
+    From then on:
+              with the old dispatcher        with the new dispatcher
+      0:00.0  car B is sent for Ann          car C is sent for Ann
+      0:00.0  Ann gets on car B at floor 0
+      0:01.0  car B is sent for Bo           car B is sent for Bo
+      0:07.8                                 Bo gets on car B at floor 3
+      0:15.2                                 Ann gets on car C at floor 0
+      0:15.3  Ann gets off car B at floor 7
+      0:17.5                                 Bo gets off car B at floor 0
+      0:26.4  Bo gets on car B at floor 3
+      0:30.5                                 Ann gets off car C at floor 7
+      0:36.1  Bo gets off car B at floor 0
+
+    """
+}
+
+test "a call is held, or a full car overfilled, while a car that's out stands empty" {
+  lines = """
+    building flats
+    fault overfill
+    out-of-service A
+    0 0 1
+    0 0 1
+    0 0 1
+    0 0 1
+    0 0 1
+
+    """
+
+  io.save("flats.txt", lines)
+  expect liftdiff("replay flats.txt") == 1
+  expect Stdout.out == """
+    flats.txt: they disagree at 0:00.0, on call 5 of 5
+
+    Building: flats, floors 0 to 5, 2 cars for 4 people each, all starting at floor 0
+    Out of service: A
+    Fault in the old dispatcher: overfill (a full car is thought to have one more seat)
+
+    Passengers:
+      who  calls at  floors  old wait  new wait
+      Ann    0:00.0  0 to 1     0.0 s     0.0 s
+      Bo     0:00.0  0 to 1     0.0 s     0.0 s
+      Cy     0:00.0  0 to 1     0.0 s     0.0 s
+      Di     0:00.0  0 to 1     0.0 s     0.0 s
+      Ed     0:00.0  0 to 1     0.0 s    17.1 s
+
+    At first, both runs are the same:
+      0:00.0  car B is sent for Ann
+      0:00.0  car B is sent for Bo
+      0:00.0  car B is sent for Cy
+      0:00.0  car B is sent for Di
+
+    At 0:00.0 they disagree about Ed, who is going from floor 0 to floor 1:
+      car  where                    load    stops  old cost  new cost
+      A    floor 0, out of service  0 of 4  -             -         -
+      B    floor 0, going up        4 of 4  0, 1         10         -  <- old
+      The old one sends car B, and the new one holds the call.
+      Only the old one thinks that car B can take the call.
+
+    From then on:
+              with the old dispatcher        with the new dispatcher
+      0:00.0  car B is sent for Ed           Ed's call is held
+      0:00.0  Ann gets on car B at floor 0   Ann gets on car B at floor 0
+      0:00.0  Bo gets on car B at floor 0    Bo gets on car B at floor 0
+      0:00.0  Cy gets on car B at floor 0    Cy gets on car B at floor 0
+      0:00.0  Di gets on car B at floor 0    Di gets on car B at floor 0
+      0:00.0  Ed gets on car B at floor 0
+      0:08.5  Ann gets off car B at floor 1  Ann gets off car B at floor 1
+      0:08.5  Bo gets off car B at floor 1   Bo gets off car B at floor 1
+      0:08.5  Cy gets off car B at floor 1   Cy gets off car B at floor 1
+      0:08.5  Di gets off car B at floor 1   Di gets off car B at floor 1
+      0:08.5  Ed gets off car B at floor 1
+      0:08.6                                 car B is sent for Ed
+      0:17.1                                 Ed gets on car B at floor 0
+      0:25.6                                 Ed gets off car B at floor 1
+
+    """
+}

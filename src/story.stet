@@ -1,9 +1,10 @@
 // Tells a disagreement as a timeline that forks where the dispatchers part.
 import unicode
-import ./building { Building }
+import ./building { Building, CarPlan }
 import ./comparison { Comparison, Disagreement }
 import ./dispatch { Answer, Status }
 import ./event { Event }
+import ./outage
 import ./passenger { Passenger }
 import ./scenario { Scenario }
 import ./wording { car_letter, clock, floor_ranges, person, seconds }
@@ -23,6 +24,8 @@ pub fn tell(scenario: Scenario, runs: Comparison, found: Disagreement) -> Text {
 
 fn setting(scenario: Scenario) -> Text {
   var text = introduce(scenario.building)
+  out = outage.letters(scenario.building)
+  if not out.is_empty() { text.add("Out of service: {out.join(", ")}\n") }
   if scenario.fault is some(fault) {
     text.add("Fault in the old dispatcher: {fault.spelling()} ({fault.summary})\n")
   }
@@ -72,10 +75,11 @@ fn shared_timeline(passengers: [Passenger], log: [Event]) -> Text {
 fn choice(scenario: Scenario, found: Disagreement) -> Text {
   var rows: List<List<Text>> = [["car", "where", "load", "stops", "old cost", "new cost", ""]]
   for index, car in found.cars {
+    plan = scenario.building.cars[index]
     rows.push([
       car_letter(index),
-      whereabouts(car),
-      "{car.load} of {scenario.building.cars[index].seats}",
+      whereabouts(car, plan),
+      "{car.load} of {plan.seats}",
       if car.stops.is_empty() { "-" } else { car.stops.map(floor => "{floor}").join(", ") },
       price(found.old_answer.costs[index]),
       price(found.new_answer.costs[index]),
@@ -91,8 +95,10 @@ fn choice(scenario: Scenario, found: Disagreement) -> Text {
     + reasons(found).map(reason => "  {reason}\n").join("")
 }
 
-fn whereabouts(car: Status) -> Text {
-  if car.load == 0 {
+fn whereabouts(car: Status, plan: CarPlan) -> Text {
+  if not plan.is_in_service {
+    "floor {car.floor}, out of service"
+  } else if car.load == 0 {
     "floor {car.floor}, idle"
   } else {
     "floor {car.floor}, going {car.heading.name}"
