@@ -6,6 +6,7 @@ import ./comparison { Comparison, Disagreement, OutOfStep, Unrepeatable }
 import ./case_file { BadLine, BadOutage }
 import ./description { BadDescription }
 import ./old_simulator { Fault, Stalled, UnsafeStep }
+import ./outage
 import ./scenario { Scenario }
 import ./simulator { Incident }
 import ./story
@@ -22,8 +23,9 @@ type Command =
   | shrink(file: cli.File, Shrink)  // run a case file, and shrink its disagreement
 
 data Compare {
-  building: Site?,           // a built-in building, which is the office if none is given
-  building_file: cli.File?,  // a file that describes your own building
+  building: Site?,             // a built-in building, which is the office if none is given
+  building_file: cli.File?,    // a file that describes your own building
+  out_of_service: List<Text>,  // cars to take out for the whole run, as in B,D
   traffic: Pattern = :morning,
   passengers: u32 = 200,  // how many in each run
   seed: u32 = 1,          // the first run's seed
@@ -41,7 +43,10 @@ type Runs = u32 where it >= 1, "must be at least 1"
 Command is cli.Cli
 
 Compare is cli.Cli {
-  building as "--building", traffic as "--traffic", fault as "--fault"
+  building as "--building",
+  out_of_service as "--out-of-service CARS",
+  traffic as "--traffic",
+  fault as "--fault"
 }
 
 table Outcome | exit_code: u8 {
@@ -110,7 +115,11 @@ fn run(command: Command) -> Outcome {
 
 fn compare_traffic(options: Compare) -> Outcome {
   Compare { traffic: pattern, fault, .. } = options
-  building = chosen_building(options)
+  building = with_outage(chosen_building(options), options.out_of_service)
+  if options.passengers > 0 and not building.has_car_in_service() {
+    fail bad_input("--out-of-service leaves no car to take the passengers")
+  }
+
   for offset in 0..options.runs {
     seed = Int(options.seed) + offset
     passengers = traffic.generate(building, pattern, options.passengers, seed)
@@ -144,6 +153,18 @@ fn chosen_building(options: Compare) -> Building {
   }
 
   scenario.building
+}
+
+// `lists` has each use of the option. If the last one won, a car would be back in service
+// unnoticed.
+fn with_outage(building: Building, lists: [Text]) -> Building {
+  match lists {
+    [] => building
+    [list] => outage.take_out(building, list) catch bad {
+      fail bad_input("--out-of-service: {bad.message}")
+    }
+    else => fail bad_input("give --out-of-service once, with all of its cars, as in B,D")
+  }
 }
 
 fn replay(path: Path) -> Outcome {

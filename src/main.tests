@@ -640,3 +640,76 @@ test "a call is held, or a full car overfilled, while a car that's out stands em
 
     """
 }
+
+test "compare takes a car out of service" {
+  expect liftdiff("compare --out-of-service B") == 0
+  expect Stdout.out == """
+    office, morning, seed 1: they agree on 200 calls (8 tied, 99 with a car full, 36 held); longest wait 113.2 s
+
+    """
+}
+
+test "the cars that compare takes out are still out when its case is shrunk, saved and replayed" {
+  story = """
+    Building: office, floors 0 to 11, 4 cars for 8 people each, all starting at floor 0
+    Out of service: A, D
+    Fault in the old dispatcher: last-tie (an exact tie goes to the last car)
+
+    Passengers:
+      who  calls at  floors  old wait  new wait
+      Ann    0:00.0  0 to 1     0.0 s     0.0 s
+
+    At 0:00.0 they disagree about Ann, who is going from floor 0 to floor 1:
+      car  where                    load    stops  old cost  new cost
+      A    floor 0, out of service  0 of 8  -             -         -
+      B    floor 0, idle            0 of 8  -            20        20  <- new
+      C    floor 0, idle            0 of 8  -            20        20  <- old
+      D    floor 0, out of service  0 of 8  -             -         -
+      The old one sends car C, and the new one sends car B.
+      Both find that these two cars cost the same, but they break the tie differently.
+
+    From then on:
+              with the old dispatcher        with the new dispatcher
+      0:00.0  car C is sent for Ann          car B is sent for Ann
+      0:00.0  Ann gets on car C at floor 0   Ann gets on car B at floor 0
+      0:06.8  Ann gets off car C at floor 1  Ann gets off car B at floor 1
+
+    """
+
+  expect liftdiff("compare --out-of-service D,A --fault last-tie --save case.txt") == 1
+  expect Stdout.out
+    == "office, morning, seed 1: they disagree at 0:05.0, on call 1 of 200\n"
+      + "Shrunk to 1 passenger.\n\n{story}"
+  expect io.read_text("case.txt")
+    == "building office\nout-of-service A,D\nfault last-tie\n# second, from floor, to floor\n0 0 1\n"
+
+  expect liftdiff("replay case.txt") == 1
+  expect Stdout.out == "case.txt: they disagree at 0:00.0, on call 1 of 1\n\n{story}"
+}
+
+test "a bad list of cars is refused, and so is a second one" {
+  (list, message) = each(
+    ("", "--out-of-service: expected capital letters"),
+    ("b", "--out-of-service: expected capital letters"),
+    ("B,D,B", "--out-of-service: a car is listed twice"),
+    ("E", "--out-of-service: the building has no such car"),
+    ("B --out-of-service D", "give --out-of-service once"),
+  )
+
+  expect liftdiff("compare --out-of-service={list}") == 2 and Stdout.out == ""
+  expect has_logged(message)
+}
+
+test "with a zone's only car out, the other zone's traffic is compared" {
+  io.save("annex.txt", annex)
+  car = each("A", "B")
+  expect liftdiff("compare --building-file annex.txt --passengers 30 --out-of-service {car}") == 0
+  expect Stdout.out.starts_with("annex, morning, seed 1: they agree on 30 calls (0 tied")
+}
+
+test "every car may be out only if there are no passengers" {
+  expect liftdiff("compare --building flats --out-of-service A,B") == 2 and Stdout.out == ""
+  expect has_logged("--out-of-service leaves no car to take the passengers")
+  expect liftdiff("compare --building flats --out-of-service A,B --passengers 0") == 0
+  expect Stdout.out == "flats, morning, seed 1: there are no passengers\n"
+}
