@@ -8,8 +8,9 @@
 - **What if no car in service serves the lobby?** Taken as allowed. Every group then starts at any
   served floor, whatever the pattern's shares.
 - **May every car be out?** Only with no passengers. Otherwise it's refused with exit code 2.
-- **May `--out-of-service` be given twice?** Taken as no, like a second line. Other options take
-  their last value, but here that would put a car back in service without a word.
+- **May `--out-of-service` be given twice?** Taken as yes, since the ticket only refuses a second
+  line in a file. The lists add up. Other options take their last value, but here that would put a
+  car back in service without a word.
 
 ## Rules that must always hold
 They hold in every building, built in or described.

@@ -155,15 +155,11 @@ fn chosen_building(options: Compare) -> Building {
   scenario.building
 }
 
-// `lists` has each use of the option. If the last one won, a car would be back in service
-// unnoticed.
+// The option's uses add up. If the last one won, a car would be back in service unnoticed.
 fn with_outage(building: Building, lists: [Text]) -> Building {
-  match lists {
-    [] => building
-    [list] => outage.take_out(building, list) catch bad {
-      fail bad_input("--out-of-service: {bad.message}")
-    }
-    else => fail bad_input("give --out-of-service once, with all of its cars, as in B,D")
+  if lists.is_empty() { return building }
+  outage.take_out(building, lists.join(",")) catch bad {
+    fail bad_input("--out-of-service: {bad.message}")
   }
 }
 

@@ -687,17 +687,23 @@ test "the cars that compare takes out are still out when its case is shrunk, sav
   expect Stdout.out == "case.txt: they disagree at 0:00.0, on call 1 of 1\n\n{story}"
 }
 
-test "a bad list of cars is refused, and so is a second one" {
+test "a bad list of cars is refused" {
   (list, message) = each(
     ("", "--out-of-service: expected capital letters"),
     ("b", "--out-of-service: expected capital letters"),
     ("B,D,B", "--out-of-service: a car is listed twice"),
     ("E", "--out-of-service: the building has no such car"),
-    ("B --out-of-service D", "give --out-of-service once"),
+    ("B --out-of-service B", "--out-of-service: a car is listed twice"),
+    ("B --out-of-service=", "--out-of-service: expected capital letters"),
   )
 
   expect liftdiff("compare --out-of-service={list}") == 2 and Stdout.out == ""
   expect has_logged(message)
+}
+
+test "a second --out-of-service adds to the first" {
+  expect liftdiff("compare --out-of-service D --out-of-service A --fault last-tie") == 1
+  expect Stdout.out.contains("Out of service: A, D\n")
 }
 
 test "with a zone's only car out, the other zone's traffic is compared" {
