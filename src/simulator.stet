@@ -40,6 +40,13 @@ pub fn run(building: Building, passengers: [Passenger]) -> List<Event> {
     every passenger in 0..passengers.size { journey(result, passenger).stage is :delivered }
   }
 
+  // A car that's out of service is never sent.
+  claim if succeeds {
+    every passenger in 0..passengers.size {
+      building.cars.get(journey(result, passenger).car) is some(plan) and plan.is_in_service
+    }
+  }
+
   // Nobody is left waiting forever, even if their call is held. A run has only so many ticks, and
   // unless it's stopped, everybody is sent a car in time and then arrives in time.
   claim Simulation.run_tick.calls.size <= (passengers.size + 1) * (longest_journey(building) + 2)
@@ -59,12 +66,25 @@ pub fn run(building: Building, passengers: [Passenger]) -> List<Event> {
   var simulation = Simulation { building, elevators }
   loop {
     invariant simulation.building == building and is_sound(simulation, passengers)
+
+    // A car that's out of service never moves.
+    invariant every elevator in simulation.elevators { is_parked_if_out(elevator) }
     invariant Simulation.run_tick.calls.size + work_left(simulation, passengers)
       <= (passengers.size + 1) * (longest_journey(building) + 2)
 
     if not simulation.skip_idle_time(passengers) { return simulation.log }
     simulation.run_tick(passengers)
   }
+}
+
+// If the car is out of service, it's empty and at rest, level with its starting floor.
+spec fn is_parked_if_out(elevator: Elevator) -> Bool {
+  Elevator { car, motion, .. } = elevator
+  car.plan.is_in_service
+    or (car.bookings.is_empty()
+      and car.position.floor == car.plan.start
+      and motion.speed == 0
+      and motion.height == car.plan.start * car.building.floor_height)
 }
 
 // It's a passenger's turn once they've called, and the one before them has been sent a car. If the
@@ -212,6 +232,7 @@ fn Elevator.steer(edit self, tick: Size, edit log: List<Event>) {
   proved require matches_log(@car.bookings, @index, log)
   claim is_step(old self, self, tick, old log, log)
   claim @motion == old @motion
+  claim if (old @car.bookings).is_empty() { self == old self }
 
   // Nobody gets on or off unless the car is at rest, and level with their own floor.
   claim every booking in old @car.bookings {
@@ -284,6 +305,7 @@ fn record(edit log: List<Event>, take event: Event) {
 
 fn Elevator.fly(edit self, tick: Size) {
   claim self == Elevator { ..old self, motion: @motion }
+  claim if (old self).is_standing() { self == old self }
   claim if succeeds {
     (@motion == old @motion and @motion.speed == 0)
       or motion.is_safe_step(@car.building, old @motion, @motion)

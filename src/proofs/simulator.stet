@@ -17,6 +17,7 @@ spec fn is_consistent(simulation: Simulation, passengers: [Passenger]) -> Bool {
       elevator.index == index
         and elevator.car.building == building
         and elevator.car.plan == building.cars[index]
+        and is_parked_if_out(elevator)
         and matches_log(elevator.car.bookings, index, log)
         and every booking in elevator.car.bookings {
           passengers.get(booking.passenger) is some(caller) and caller.trip == booking.trip
@@ -25,7 +26,9 @@ spec fn is_consistent(simulation: Simulation, passengers: [Passenger]) -> Bool {
     and every passenger: Size {
       so_far = journey(log, passenger)
       if passenger < next_caller {
-        so_far.stage is :sent_for | :aboard | :delivered and 0 <= so_far.car < building.cars.size
+        so_far.stage is :sent_for | :aboard | :delivered
+          and 0 <= so_far.car < building.cars.size
+          and building.cars[so_far.car].is_in_service
       } else {
         so_far.stage is :calling
       }
