@@ -23,3 +23,11 @@ for traffic in morning lunch evening quiet crowds; do
   "$PROGRAM" compare --building-file largest --traffic $traffic --passengers 2000 > output
   grep -q 'they agree on 2,000 calls' output
 done
+
+# The same with cars out of service. Without A, no car serves floors 1 and 2, and Z is left alone
+# in the last run.
+for cars in A Z,M,B A,B,C,D,E,F,G,H,I,J,K,L,M,N,O,P,Q,R,S,T,U,V,W,X,Y; do
+  "$PROGRAM" compare --building-file largest --traffic lunch --passengers 2000 \
+    --out-of-service $cars > output
+  grep -q 'they agree on 2,000 calls' output
+done

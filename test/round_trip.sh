@@ -53,4 +53,9 @@ END
 
 for fault in last-tie load-blind overfill beeline short-mask deaf-top zone-blind; do
   expect_round_trip --building-file zoned --traffic lunch --runs 10 --fault $fault
+
+  # Car E is the only one that goes between the zones.
+  expect_round_trip --building-file zoned --traffic lunch --runs 10 --fault $fault \
+    --out-of-service E,A
+  grep -qx 'out-of-service A,E' case
 done
