@@ -11,6 +11,7 @@ Building needs cargo, but no crates. Keep out/liftdiff.foreign beside the progra
     out/liftdiff compare --building tower --traffic lunch --runs 20   # They agree.
     out/liftdiff compare --fault beeline --save case.txt              # They don't.
     out/liftdiff compare --building-file annex.txt  # Use a building of your own.
+    out/liftdiff compare --out-of-service B,D       # Take two cars out.
     out/liftdiff replay case.txt                    # Run a case file as it is.
     out/liftdiff shrink case.txt --save small.txt   # Shrink one, such as traffic that you recorded.
 
@@ -68,14 +69,32 @@ Nobody changes cars, so one car has to serve both of a passenger's floors. A fil
 is refused with exit code 2, and the message gives the line or says what's missing.
 
 `compare --building-file FILE` generates traffic among the trips that some car serves. FILE can't
-have a fault or passengers, and you can't give `--building` too, or `--save` over FILE. Shrinking
-leaves the building as it is, and a saved case holds the whole description.
+have a fault, passengers or an `out-of-service` line, and you can't give `--building` too, or
+`--save` over FILE. Shrinking leaves the building as it is, and a saved case holds the whole
+description.
 
 Every tick of every moving car is simulated, so slow cars in a tall shaft take longer. At 0.1 m/s
 with 64 floors of 10 m, 200 passengers take up to half a minute. Shrinking runs the case again for
 each thing that it tries. With 16 cars of 20 seats, `overfill` shrinks in about six seconds, but
 with 26 cars of 100 seats, where it first shows on call 1,141, it hadn't finished after a quarter of
 an hour.
+
+## A car out of service
+`compare --out-of-service B,D` takes those cars out for the whole run, in any building. A case file
+says the same with the line `out-of-service B,D`, anywhere in it. Shrinking leaves it as it is, and
+a saved case has it. The letters are capitals, joined by commas, in any order. An empty list, a
+repeated letter, a letter with no car or a second such line is refused with exit code 2.
+
+A car that's out keeps its letter and stays at its starting floor. Its cost is `-`, it doesn't count
+toward "tied" or "with a car full", and a story says that it's out.
+
+It serves no trip, and nobody may be left waiting forever. So:
+- If the other cars still serve every trip, as in a built-in building, a seed gives the same
+  passengers as with no car out, and you can compare the waits.
+- If some trip has lost all of its cars, `compare` generates traffic among the trips that are left,
+  at the same rate. **Those are different passengers, so the waits aren't comparable.** A case file
+  with a passenger on a lost trip is refused with exit code 2, and the message gives their line.
+- Taking out every car is refused with exit code 2, unless there are no passengers.
 
 ## The policy
 Passengers key in their destination when they call. A car sweeps one way for as long as somebody
@@ -124,7 +143,8 @@ out a panic, in either language.
 - The dispatcher is told each car's real floor, heading, load and stops. Each cost is the policy's,
   with the estimate counted a floor at a time. Of the cars that serve the trip and have room, it
   sends the cheapest, and breaks ties as above. It holds a call only when there's no such car.
-- No car is sent for a trip unless it serves both floors.
+- No car is sent for a trip unless it's in service and serves both floors.
+- At every tick, a car that's out of service is empty and at rest on its starting floor.
 - No car has more bookings than its own seats, or aims for a floor that isn't there.
 - A car never chooses to rest while it has a booking, or to pass a stop at which somebody is due.
   Each move or turn brings it closer to the next stop of every one of its passengers, and a new
@@ -144,8 +164,8 @@ out a panic, in either language.
 - A shrunken case was run through both simulators and seen to disagree. It was also run without each
   passenger in turn, and seen to agree. That's the case that's told and saved. That a later replay
   gives the same answer depends on the Rust, and is only tested, as is that shrinking ends.
-- Every passenger who is generated, or left after shrinking, has a car that serves both of their
-  floors. Shrinking leaves the building and the fault as they are.
+- Every passenger who is generated, or left after shrinking, has a car in service that serves both
+  of their floors. Shrinking leaves the building, the cars that are out and the fault as they are.
 - The exit code is never 0 after a disagreement, never 1 without a story, and neither if a
   comparison was stopped or its output couldn't be written. Every story is made from a real
   comparison of the passengers in it, but its wording, and that it's printed, are only tested.
@@ -165,10 +185,12 @@ A case file is also read back and compared before it's saved, and a difference i
 
 **Only tested:**
 - That the dispatchers agree, with ties and full cars: in every built-in building and pattern, in
-  generated small buildings with zones, and at the limits of a description.
+  generated small buildings with zones and cars out of service, and at the limits of a description.
+- That the old simulator never sends or moves a car that's out of service, whatever the fault.
+- That a seed gives the same passengers with a car out, if the other cars serve its trips.
 - That every fault is caught, and that its saved case disagrees when it's replayed and agrees without
   any one passenger.
-- That the building and the passengers that are compared are those that the options or the file ask
-  for, that each car starts on its own floor, and that a bad description is refused.
+- That the building, the cars that are out and the passengers are those that the options or the file
+  ask for, that each car starts on its own floor, and that a bad description or list is refused.
 - How long doors and flights take, the traffic, the case files' format, the story, and all of the
   Rust.
