@@ -137,24 +137,28 @@ floors).
 
 ## How far to trust it
 Nothing is proved about the Rust, and the proofs suppose that calls to it return. They don't rule
-out a panic, in either language.
+out a panic, in either language. Below, a tick is a tenth of a second, and a booking is a seat
+that's taken from when a car is sent for somebody until they get off.
 
 **Proved,** of the new dispatcher and simulator, in any building:
-- The dispatcher is told each car's real floor, heading, load and stops. Each cost is the policy's,
-  with the estimate counted a floor at a time. Of the cars that serve the trip and have room, it
-  sends the cheapest, and breaks ties as above. It holds a call only when there's no such car.
+- The dispatcher is told each car's heading, load and stops, and the floor that it's at or aiming
+  for. That a moving car aims for the next floor at which it can stop is only tested.
+- Each cost is the policy's. Of the cars that can take the trip and have room, the dispatcher sends
+  the cheapest, and breaks ties as above. It holds a call only when there's no such car.
 - No car is sent for a trip unless it's in service and serves both floors.
 - At every tick, a car that's out of service is empty and at rest on its starting floor.
 - No car has more bookings than its own seats, or aims for a floor that isn't there.
 - A car never chooses to rest while it has a booking, or to pass a stop at which somebody is due.
-  Each move or turn brings it closer to the next stop of every one of its passengers, and a new
+- A car may go away from a passenger, but only to finish its sweep. Counted along a full sweep of
+  the shaft, each move or turn brings it closer to each of its passengers' next stops, and a new
   booking never sets them back.
-- Every run ends. Unless it's stopped by one of the checks below, everybody is sent one car, gets on
-  it and gets off it. People only get on or off a car that's at rest and level with their floor.
-  That ordinary runs aren't stopped is only tested.
-- Calls are answered in order, and never before they're made. Once a held call is first in the
-  queue, it waits at most two ticks longer than the limit on a journey, below. That rests on the
-  check of each journey.
+- People only get on or off a car that's at rest and level with their floor.
+- Every run ends, though one of the checks below may be what ends it. That ordinary runs aren't
+  stopped is only tested. In a run that isn't stopped:
+  - Everybody is sent one car, gets on it and gets off it.
+  - Calls are answered in order, and never before they're made.
+  - Once a call is first in the queue, a car is sent within the journey limit (below) and two ticks.
+    The time that it takes to become first has no fixed limit.
 
 **Proved,** of the comparison:
 - Both simulators are run on the same building and passengers, and the old one is given the fault.
@@ -174,9 +178,9 @@ out a panic, in either language.
 - At each step, both simulators' cars are inside their shafts and their limits of speed and
   acceleration. The check is proved to pass just the safe steps. That the Rust shows it every one
   of the old simulator's steps is only tested.
-- In the new simulator, a passenger arrives within a limit of their car being sent. The limit is
-  meant to be the time of the slowest possible sweep, but its formula is only tested.
-- In the old simulator, no more than that limit goes by without somebody getting off a car. A bug
+- In the new simulator, a passenger arrives within the journey limit of their car being sent. That's
+  meant to be the time of the slowest possible journey, but its formula is only tested.
+- In the old simulator, while any car is busy, somebody gets off a car at least that often. A bug
   that loops inside a single tick of the Rust would still hang the program.
 - Until they disagree, both dispatchers are shown exactly the same cars.
 - A shrunken case still disagrees when it's run once more, just before it's told.
@@ -190,7 +194,10 @@ A case file is also read back and compared before it's saved, and a difference i
 - That a seed gives the same passengers with a car out, if the other cars serve its trips.
 - That every fault is caught, and that its saved case disagrees when it's replayed and agrees without
   any one passenger.
-- That the building, the cars that are out and the passengers are those that the options or the file
-  ask for, that each car starts on its own floor, and that a bad description or list is refused.
+- That the building, the cars that are out, the fault, the seeds and the passengers are those that
+  the options or the file ask for, that each car starts on its own floor, and that a bad description
+  or list is refused.
+- That a held call is tried again as soon as anybody gets off a car.
+- The waits that are printed, and the counts of tied, full and held calls.
 - How long doors and flights take, the traffic, the case files' format, the story, and all of the
   Rust.
