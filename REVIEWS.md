@@ -53,3 +53,53 @@ README.md or NOTES.md names each of these, so I don't count them as bugs.
 - A mistyped line in a description, such as `door 3`, is taken for the first passenger. The line
   number is right, but the message says that `rush` and `car` are missing, though they follow it.
 - `--seed 4294967295 --runs 2` goes on to seed 4294967296, which `--seed` refuses.
+
+## 2027-01-06, a second review
+**One small bug. I found no wrong answer.**
+
+### Bug: in a pipe or a log, a disagreement isn't told until shrinking ends, and is lost if you give up
+Input: big.txt has `building big`, `top 63`, `height 3.8`, `speed 6`, `acceleration 1`, `doors 3`,
+`rush 1000` and 26 lines of `car 100 0 0-63`.
+
+    timeout 180 liftdiff compare --building-file big.txt --fault overfill --passengers 3000 2>&1 | tee log.txt
+
+- **The right answer** begins `big, morning, seed 1: they disagree at 0:36.0, on call 541 of 3,000`,
+  which a terminal shows within three seconds. Rule 5 in NOTES.md says "When the dispatchers differ,
+  I'm told". README.md warns that such a shrink may not finish in a quarter of an hour, so this line
+  may be all that the engineer gets.
+- **The program** printed nothing in the three minutes, and left log.txt empty. Nothing says that it
+  had found a disagreement, or on which seed and call.
+- A quicker way to see it, with Ctrl-C's signal, also leaves log.txt empty:
+  `timeout -s INT 2 liftdiff compare --building tower --traffic lunch --fault overfill --seed 2 > log.txt`.
+  A run that's left to finish loses nothing.
+
+### What I tried
+- A third simulator of my own, since a mistake that the program's two share would pass as agreement.
+  It works out a moving car's floor from its braking distance. On 2,000 random described buildings,
+  with zones, cars out and every fault, it matched all 1,398 summaries and all 602 stories: counts,
+  waits, the table of cars, costs and timelines.
+- "As before with no car out", against a build from before the ticket (f5100ae). 1,417 replays, 140
+  generated runs and their 97 saved cases were the same, byte for byte.
+- Faults that first show late, up to call 9,049, in built-in buildings that are overloaded because
+  cars are out. The slowest that I shrank took 44 s. A million passengers in the tower agree.
+- Killing or suspending a run while it shrinks, killing either Rust process, and 16 runs saving to one
+  file at once. No saved file was damaged. Also a missing liftdiff.foreign, starting by a link or the
+  PATH, one CPU, and closed standard streams.
+- Odd file names and forms of options, and files in Latin-1 or UTF-16, or with CR alone.
+
+### Gaps for the owner to decide
+1. **"With a car full" can be 0 on the fullest day.** `compare --building flats` gives "50 with a car
+   full, 10 held", and `--out-of-service A` makes that "0 with a car full, 143 held". Each of the 143
+   was held because the one car was full, but only the moment at which a car is sent counts. And
+   "held" leaves out those who wait behind a held call: of eight callers at once for that car's four
+   seats, four have to wait, and it says "1 held".
+2. **A second `--fault` silently replaces the first,** as NOTES.md allows. `--fault beeline` is
+   caught, but `--fault beeline --fault short-mask` agrees, with exit code 0. A case file refuses a
+   second fault.
+3. **A large building needs much more memory than README.md's only figure,** which is 3 GB for half a
+   million passengers in a built-in one. With no fault, big.txt takes about 1.8 GB for 20,000, and
+   10 GB for 100,000.
+
+### Small things
+- If lines end in CR alone, a comment swallows the rest of the file. So
+  `building office # x\rfault last-tie\r0 0 1\r` says "there are no passengers", and exits with 0.
