@@ -73,6 +73,15 @@ claim before io.save(_, contents, _) {
 
 claim never uses files except [files.read, io.save]
 
+// An interruption can't lose a finished run's line, since it's written before more work begins.
+claim before traffic.generate(_, _, _, _) { is_every_run_reported() }
+claim before comparison.smallest_case(_, _) { is_every_run_reported() }
+
+// Something has left the program since each comparison ended, unless the output can't be written.
+spec fn is_every_run_reported() -> Bool {
+  io.write_stdout failed _ or after comparison.compare(_) returned _ { io.write_stdout returned _ }
+}
+
 fn main() -> u8 {
   // It never exits with 0 after a disagreement, or with 1 unless it has a story to tell.
   claim if result == 0 {
@@ -96,6 +105,10 @@ fn run(command: Command) -> Outcome {
   claim if succeeds {
     comparison.compare returned _ and comparison.compare never failed
   }
+
+  // No output waits in a buffer.
+  claim never uses Console except [io.write_stdout]
+  claim never uses Stdout except [io.write_stdout]
 
   // There's no verdict unless all that was printed has been written out.
   claim if succeeds {
