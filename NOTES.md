@@ -28,6 +28,7 @@ They hold in every building, built in or described.
 10. A car that's out of service is never sent, whatever the fault, and never moves.
 11. With no car out of service, every answer and every saved case is as it was before cars could be
     taken out.
+12. A finished run's line is never lost because I interrupt what follows it.
 
 ## Other rules
 - Only the assignment is compared: which car, or that the call is held. A different cost isn't a
@@ -61,6 +62,8 @@ They hold in every building, built in or described.
 - `--save` writes only when there's a disagreement, and replaces any file of that name. Saving
   over `shrink`'s input or the `--building-file` is refused before anything is run.
 - If the case can't be saved, its story isn't told, and the exit code is 2.
+- Once output can't be written, nothing more is printed, but a case is still found and saved if
+  `--save` asks for one. Without `--save`, no further run begins.
 - A case file names its building before its passengers. They may be in any order of time, up to
   second 10^15, and `#` starts a comment.
 - A description ends at the first passenger, and what it lacks is reported there, or at the end of

@@ -17,7 +17,10 @@ Building needs cargo, but no crates. Keep out/liftdiff.foreign beside the progra
 
 It exits with 0 if the dispatchers agree, 1 if they don't, 2 for a bad option or file or for output
 that can't be written, and 3 if a check stopped a simulation. A panic, as in the Rust, exits with
-101. The second example shrinks 200 passengers to two, and its story ends:
+101, and a closed pipe with 141. Each run's line is written as soon as the run ends, even to a file
+or a pipe, so you keep it if you interrupt what follows.
+
+The second example shrinks 200 passengers to two, and its story ends:
 
     At 0:01.0 they disagree about Bo, who is going from floor 0 to floor 3:
       car  where              load    stops  old cost  new cost

@@ -7,6 +7,7 @@ import ./case_file { BadLine, BadOutage }
 import ./description { BadDescription }
 import ./old_simulator { Fault, Stalled, UnsafeStep }
 import ./outage
+import ./output { Output }
 import ./scenario { Scenario }
 import ./simulator { Incident }
 import ./story
@@ -54,6 +55,7 @@ table Outcome | exit_code: u8 {
   disagreed   | 1
   bad_input   | 2
   broke_down  | 3
+  reader_left | 141  // A closed pipe, as with `| head`, gets SIGPIPE's code and no message.
 }
 
 type Failure { outcome: Outcome, message: Text } where outcome is :bad_input | :broke_down
@@ -111,22 +113,25 @@ fn run(command: Command) -> Outcome {
   claim never uses Stdout except [io.write_stdout]
 
   // There's no verdict unless all that was printed has been written out.
-  claim if succeeds {
-    after Console.print(_) returned _ { Stdout.flush returned :done }
-  }
+  claim if succeeds and result is not :reader_left { io.write_stdout never failed }
 
+  var out = Output()
   outcome = match command {
-    :compare(options) => compare_traffic(options)
-    :replay(file) => replay(file.path())
-    :shrink(file, options) => shrink_file(file.path(), options.save?.path())
+    :compare(options) => compare_traffic(edit out, options)
+    :replay(file) => replay(edit out, file.path())
+    :shrink(file, options) => shrink_file(edit out, file.path(), options.save?.path())
   }
 
-  // The runtime only reports lost output if main returns 0, which a disagreement never does.
-  if Stdout.flush() is :failed(reason) { fail bad_input("can't write the output: {reason}") }
-  outcome
+  match out.failure {
+    none => outcome
+    some(:closed) => :reader_left
+    some(reason) => fail bad_input("can't write the output: {reason}")
+  }
 }
 
-fn compare_traffic(options: Compare) -> Outcome {
+fn compare_traffic(edit out: Output, options: Compare) -> Outcome {
+  proved require out.failure is none
+
   Compare { traffic: pattern, fault, .. } = options
   building = with_outage(chosen_building(options), options.out_of_service)
   if options.passengers > 0 and not building.has_car_in_service() {
@@ -134,12 +139,17 @@ fn compare_traffic(options: Compare) -> Outcome {
   }
 
   for offset in 0..options.runs {
+    invariant is_every_run_reported() and (out.failure is none or io.write_stdout failed _)
+
+    // Once the output is lost, only a case to save is worth going on for.
+    if out.failure is not none and options.save is none { break }
+
     seed = Int(options.seed) + offset
     passengers = traffic.generate(building, pattern, options.passengers, seed)
     scenario = Scenario { building: copy building, fault, passengers }
     label = "{building.name}, {pattern.name}, seed {seed}"
-    found = compare_and_say(label, scenario).disagreement else continue
-    shrink_and_tell(label, scenario, found, options.save?.path())
+    found = compare_and_say(edit out, label, scenario).disagreement else continue
+    shrink_and_tell(edit out, label, scenario, found, options.save?.path())
     return :disagreed
   }
 
@@ -176,22 +186,22 @@ fn with_outage(building: Building, lists: [Text]) -> Building {
   }
 }
 
-fn replay(path: Path) -> Outcome {
+fn replay(edit out: Output, path: Path) -> Outcome {
   scenario = read_case(path)
-  runs = compare_and_say("{path}", scenario)
+  runs = compare_and_say(edit out, "{path}", scenario)
   found = runs.disagreement else return :agreed
-  Console.print("\n{story.tell(scenario, runs, found).trim_end()}")
+  out.print("\n{story.tell(scenario, runs, found).trim_end()}")
   :disagreed
 }
 
-fn shrink_file(path: Path, save: Path?) -> Outcome {
+fn shrink_file(edit out: Output, path: Path, save: Path?) -> Outcome {
   scenario = read_case(path)
   if would_overwrite(save, path) {
     fail bad_input("--save would overwrite the file that's being shrunk")
   }
 
-  found = compare_and_say("{path}", scenario).disagreement else return :agreed
-  shrink_and_tell("{path}", scenario, found, save)
+  found = compare_and_say(edit out, "{path}", scenario).disagreement else return :agreed
+  shrink_and_tell(edit out, "{path}", scenario, found, save)
   :disagreed
 }
 
@@ -212,7 +222,7 @@ fn read_case(path: Path) -> Scenario {
 }
 
 // Compares the dispatchers, and prints a line that says whether they agree.
-fn compare_and_say(label: Str, scenario: Scenario) -> Comparison {
+fn compare_and_say(edit out: Output, label: Str, scenario: Scenario) -> Comparison {
   runs = simulating(label, () => comparison.compare(scenario))
   verdict = match runs.disagreement {
     none => summary.agreement(scenario.building, scenario.passengers, runs.new_log)
@@ -220,11 +230,17 @@ fn compare_and_say(label: Str, scenario: Scenario) -> Comparison {
       + "{(found.passenger + 1).with_commas()} of {scenario.passengers.size.with_commas()}"
   }
 
-  Console.print("{label}: {verdict}")
+  out.print("{label}: {verdict}")
   runs
 }
 
-fn shrink_and_tell(label: Str, scenario: Scenario, found: Disagreement, save: Path?) {
+fn shrink_and_tell(
+  edit out: Output,
+  label: Str,
+  scenario: Scenario,
+  found: Disagreement,
+  save: Path?,
+) {
   // The story is of the shrunken case, and that's the one that's saved.
   claim before story.tell(told, _, _) { comparison.needs_everybody(told) }
   claim if succeeds and save is not none {
@@ -242,8 +258,8 @@ fn shrink_and_tell(label: Str, scenario: Scenario, found: Disagreement, save: Pa
     }
   }
 
-  Console.print("Shrunk to {small.scenario.passengers.size.with_noun("passenger")}.\n")
-  Console.print(story.tell(small.scenario, small.runs, small.found).trim_end())
+  out.print("Shrunk to {small.scenario.passengers.size.with_noun("passenger")}.\n")
+  out.print(story.tell(small.scenario, small.runs, small.found).trim_end())
 }
 
 // Runs some simulations, and words whatever stops one.
