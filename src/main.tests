@@ -706,16 +706,67 @@ test "a second --out-of-service adds to the first" {
   expect Stdout.out.contains("Out of service: A, D\n")
 }
 
+const trips_are_lost =
+  "trips have no car in service, so nobody makes them and the waits aren't comparable."
+
 test "with a zone's only car out, the other zone's traffic is compared" {
   io.save("annex.txt", annex)
-  car = each("A", "B")
+  (car, trips, floors) = each(("A", 30, "1-5"), ("B", 20, "6-9"))
   expect liftdiff("compare --building-file annex.txt --passengers 30 --out-of-service {car}") == 0
-  expect Stdout.out.starts_with("annex, morning, seed 1: they agree on 30 calls (0 tied")
+  expect Stdout.out.starts_with(
+    "Warning: {trips} of 50 {trips_are_lost}\nFloors with no car in service: {floors}\n"
+      + "annex, morning, seed 1: they agree on 30 calls (0 tied"
+  )
 }
 
 test "every car may be out only if there are no passengers" {
   expect liftdiff("compare --building flats --out-of-service A,B") == 2 and Stdout.out == ""
   expect has_logged("--out-of-service leaves no car to take the passengers")
   expect liftdiff("compare --building flats --out-of-service A,B --passengers 0") == 0
-  expect Stdout.out == "flats, morning, seed 1: there are no passengers\n"
+  expect Stdout.out == """
+    Warning: 30 of 30 {trips_are_lost}
+    Floors with no car in service: 0-5
+    flats, morning, seed 1: there are no passengers
+
+    """
+}
+
+const figures = "height 3.5\nspeed 2.5\nacceleration 1\ndoors 3\nrush 12\n"
+const two_zones = "building z\ntop 9\n{figures}car 8 0 0-5\ncar 8 0 0-5\ncar 4 0 0,6-9\n"
+
+test "lost trips and floors are warned of once, before the first run's line" {
+  io.save("z.txt", two_zones)
+  expect liftdiff("compare --building-file z.txt --out-of-service C --runs 2") == 0
+  expect Stdout.out == """
+    Warning: 20 of 50 {trips_are_lost}
+    Floors with no car in service: 6-9
+    z, morning, seed 1: they agree on 200 calls (7 tied, 5 with a car full, 0 held); longest wait 45.4 s
+    z, morning, seed 2: they agree on 200 calls (10 tied, 0 with a car full, 0 held); longest wait 29.8 s
+
+    """
+}
+
+test "trips can be lost with no floor, and a floor that never had a car isn't counted" {
+  io.save("goods.txt", "building goods\ntop 10\n{figures}car 8 0 0-5\ncar 8 0 0,6-9\ncar 4 0 0-9\n")
+  expect liftdiff("compare --building-file goods.txt --out-of-service C --passengers 40") == 0
+  expect Stdout.out == """
+    Warning: 40 of 90 {trips_are_lost}
+    goods, morning, seed 1: they agree on 40 calls (0 tied, 0 with a car full, 0 held); longest wait 35.1 s
+
+    """
+}
+
+test "thousands of trips have commas" {
+  io.save("tall.txt", "building tall\ntop 63\n{figures}car 8 0 0-63\ncar 8 1 1,4\n")
+  expect liftdiff("compare --building-file tall.txt --out-of-service A --passengers 1") == 0
+  expect Stdout.out.starts_with(
+    "Warning: 4,030 of 4,032 {trips_are_lost}\nFloors with no car in service: 0,2-3,5-63\ntall, "
+  )
+}
+
+test "a command that's refused prints no warning" {
+  io.save("z.txt", two_zones)
+  mistake = each("--out-of-service A,B", "--out-of-service D", "--save z.txt", "--runs 0")
+  expect liftdiff("compare --building-file z.txt --out-of-service C {mistake}") == 2
+  expect Stdout.out == ""
 }
