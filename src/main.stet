@@ -1,7 +1,7 @@
 import cli
 import io
 import system
-import ./building { Building, Site }
+import ./building { Building, Floor, Site }
 import ./comparison { Comparison, Disagreement, OutOfStep, Unrepeatable }
 import ./case_file { BadLine, BadOutage }
 import ./description { BadDescription }
@@ -132,6 +132,13 @@ fn run(command: Command) -> Outcome {
 fn compare_traffic(edit out: Output, options: Compare) -> Outcome {
   proved require out.failure is none
 
+  // A building that has lost a trip is never compared until there has been a warning.
+  claim before comparison.compare(tried) {
+    was_warned() or every from: Floor {
+      every to: Floor { not outage.is_lost_trip(tried.building, from, to) }
+    }
+  }
+
   Compare { traffic: pattern, fault, .. } = options
   building = with_outage(chosen_building(options), options.out_of_service)
   if options.passengers > 0 and not building.has_car_in_service() {
@@ -154,6 +161,10 @@ fn compare_traffic(edit out: Output, options: Compare) -> Outcome {
   }
 
   :agreed
+}
+
+spec fn was_warned() -> Bool {
+  any Output.print(_, text) returned _ { text.starts_with("Warning: ") }
 }
 
 fn chosen_building(options: Compare) -> Building {

@@ -1,9 +1,11 @@
 import glue
 import system { FakeDisk, FakeEnv, FakeLog, FakeStdout }
 import ./building { Building }
+import ./helpers { World }
 import ./motion_model { Motion, MotionModel }
 import ./old_simulator { OldSimulator, Step }
 import ./passenger { Passenger }
+import ./wording { floor_ranges }
 
 with Env = FakeEnv.new(),
   Fs, Disk, FileInfo, FileControl = FakeDisk.new(),
@@ -769,4 +771,40 @@ test "a command that's refused prints no warning" {
   mistake = each("--out-of-service A,B", "--out-of-service D", "--save z.txt", "--runs 0")
   expect liftdiff("compare --building-file z.txt --out-of-service C {mistake}") == 2
   expect Stdout.out == ""
+}
+
+// A plain model of the warning, which collects what each car offers.
+fn expected_warning(building: Building) -> Text {
+  var trips = Set<(Floor, Floor)>(), trips_left = Set<(Floor, Floor)>()
+  var floors = Set<Floor>(), floors_left = Set<Floor>()
+  for car in building.cars {
+    floors.extend(car.floors)
+    if car.is_in_service { floors_left.extend(car.floors) }
+    for from in car.floors {
+      for to in car.floors.filter(floor => floor != from) {
+        trips.add((from, to))
+        if car.is_in_service { trips_left.add((from, to)) }
+      }
+    }
+  }
+
+  if trips_left == trips { return "" }
+  first_line = "Warning: {trips.size - trips_left.size} of {trips.size} {trips_are_lost}\n"
+  if floors_left == floors { return first_line }
+  cut_off = floors.difference(floors_left).keys().sorted()
+  "{first_line}Floors with no car in service: {floor_ranges(cut_off)}\n"
+}
+
+test "in any small building, compare warns of just what's lost" (world: World, out: u8) {
+  // A generated drive may be stronger than a description allows.
+  whole = Building { ..world.building(), acceleration: 10 }
+  io.save("small.txt", "building small\n{description.format(whole)}")
+  (building, _) = world.with_outage(out)
+  options = outage.letters(building).map(car => "--out-of-service {car}").join(" ")
+  expect liftdiff("compare --building-file small.txt --passengers 0 --runs 2 {options}") == 0
+  expect Stdout.out == """
+    {expected_warning(building)}small, morning, seed 1: there are no passengers
+    small, morning, seed 2: there are no passengers
+
+    """
 }

@@ -1,5 +1,5 @@
 // The list of cars that are out of service, as in `B,D`.
-import ./building { Building }
+import ./building { Building, Floor }
 import ./wording { car_letter }
 
 pub table BadList | message: Str {
@@ -30,4 +30,13 @@ pub fn letters(building: Building) -> List<Text> {
   }
 
   out
+}
+
+// Some car could take a passenger between these floors, but every such car is out.
+pub spec fn is_lost_trip(building: Building, from: Floor, to: Floor) -> Bool {
+  from != to
+    and any car in building.cars { car.floors.has(from) and car.floors.has(to) }
+    and every car in building.cars {
+      if car.floors.has(from) and car.floors.has(to) { not car.is_in_service }
+    }
 }
