@@ -1,16 +1,7 @@
 # Notes
 
 ## Open questions about the spec
-- **What if only cars that are out of service serve a trip?** Its passenger would wait forever,
-  against rule 2. So a car that's out is taken to serve no trip. A case file with such a passenger is
-  refused with exit code 2 and their line, and `compare` generates traffic among the trips that are
-  left. A seed then gives other passengers than it does with every car in service.
-- **What if no car in service serves the lobby?** Taken as allowed. Every group then starts at any
-  served floor, whatever the pattern's shares.
-- **May every car be out?** Only with no passengers. Otherwise it's refused with exit code 2.
-- **May `--out-of-service` be given twice?** Taken as yes, since the ticket only refuses a second
-  line in a file. The lists add up. Other options take their last value, but here that would put a
-  car back in service without a word.
+None.
 
 ## Rules that must always hold
 They hold in every building, built in or described.
@@ -29,6 +20,8 @@ They hold in every building, built in or described.
 11. With no car out of service, every answer and every saved case is as it was before cars could be
     taken out.
 12. A finished run's line is never lost because I interrupt what follows it.
+13. If cars that are out leave a trip with no car, `compare` never gives a verdict without telling me
+    so.
 
 ## Other rules
 - Only the assignment is compared: which car, or that the call is held. A different cost isn't a
@@ -49,6 +42,11 @@ They hold in every building, built in or described.
 - "Tied" and "with a car full" count only the cars in service that serve the call.
 - Traffic keeps each pattern's shares from and to the lobby. Any other group starts at any served
   floor with equal odds, and each person goes to any floor that a car can take them to from there.
+- If no car in service serves the lobby, every group starts at any served floor, whatever the
+  pattern's shares.
+- The warning of lost trips is printed even with `--passengers 0`, but not by a command that's
+  refused before any run. `replay` and `shrink` print none, since they refuse anybody on such a trip.
+- The lists of a repeated `--out-of-service` add up.
 - While the cars in service still serve every trip that the building does, a seed gives the same
   passengers as it does with no car out.
 - A car with nothing to do stays where it is.

@@ -95,8 +95,15 @@ It serves no trip, and nobody may be left waiting forever. So:
 - If the other cars still serve every trip, as in a built-in building, a seed gives the same
   passengers as with no car out, and you can compare the waits.
 - If some trip has lost all of its cars, `compare` generates traffic among the trips that are left,
-  at the same rate. **Those are different passengers, so the waits aren't comparable.** A case file
-  with a passenger on a lost trip is refused with exit code 2, and the message gives their line.
+  at the same rate. Those are different passengers, so it begins with a warning:
+
+      Warning: 20 of 50 trips have no car in service, so nobody makes them and the waits aren't comparable.
+      Floors with no car in service: 6-9
+
+  That counts only the trips and floors that some car serves when none is out, and each direction is
+  a trip. The second line is left out if it has no floors to list.
+- A case file with a passenger on a lost trip is refused with exit code 2, and the message gives
+  their line.
 - Taking out every car is refused with exit code 2, unless there are no passengers.
 
 ## The policy

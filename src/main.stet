@@ -1,13 +1,14 @@
 import cli
 import io
 import system
-import ./building { Building, Floor, Site }
+import ./building { Building, Site }
 import ./comparison { Comparison, Disagreement, OutOfStep, Unrepeatable }
 import ./case_file { BadLine, BadOutage }
 import ./description { BadDescription }
 import ./old_simulator { Fault, Stalled, UnsafeStep }
 import ./outage
 import ./output { Output }
+import ./passenger { Trip }
 import ./scenario { Scenario }
 import ./simulator { Incident }
 import ./story
@@ -134,9 +135,7 @@ fn compare_traffic(edit out: Output, options: Compare) -> Outcome {
 
   // A building that has lost a trip is never compared until there has been a warning.
   claim before comparison.compare(tried) {
-    was_warned() or every from: Floor {
-      every to: Floor { not outage.is_lost_trip(tried.building, from, to) }
-    }
+    was_warned() or every trip: Trip { not outage.is_lost_trip(tried.building, trip) }
   }
 
   Compare { traffic: pattern, fault, .. } = options
@@ -145,19 +144,23 @@ fn compare_traffic(edit out: Output, options: Compare) -> Outcome {
     fail bad_input("--out-of-service leaves no car to take the passengers")
   }
 
-  for offset in 0..options.runs {
-    invariant is_every_run_reported() and (out.failure is none or io.write_stdout failed _)
+  if outage.warning(building) is some(warning) { out.print(warning) }
 
-    // Once the output is lost, only a case to save is worth going on for.
-    if out.failure is not none and options.save is none { break }
+  for offset in 0..options.runs {
+    invariant is_every_run_reported()
+    invariant (out.failure is none) == (io.write_stdout never failed)
 
     seed = Int(options.seed) + offset
     passengers = traffic.generate(building, pattern, options.passengers, seed)
     scenario = Scenario { building: copy building, fault, passengers }
     label = "{building.name}, {pattern.name}, seed {seed}"
-    found = compare_and_say(edit out, label, scenario).disagreement else continue
-    shrink_and_tell(edit out, label, scenario, found, options.save?.path())
-    return :disagreed
+    if compare_and_say(edit out, label, scenario).disagreement is some(found) {
+      shrink_and_tell(edit out, label, scenario, found, options.save?.path())
+      return :disagreed
+    }
+
+    // Once the output is lost, only a case to save is worth going on for.
+    if out.failure is not none and options.save is none { break }
   }
 
   :agreed

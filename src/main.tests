@@ -1,6 +1,6 @@
 import glue
 import system { FakeDisk, FakeEnv, FakeLog, FakeStdout }
-import ./building { Building }
+import ./building { Building, Floor }
 import ./helpers { World }
 import ./motion_model { Motion, MotionModel }
 import ./old_simulator { OldSimulator, Step }

@@ -1,6 +1,7 @@
-// The list of cars that are out of service, as in `B,D`.
+// The list of cars that are out of service, as in `B,D`, and what the building loses by them.
 import ./building { Building, Floor }
-import ./wording { car_letter }
+import ./passenger { Trip }
+import ./wording { car_letter, floor_ranges }
 
 pub table BadList | message: Str {
   not_letters     | "expected capital letters joined by commas, as in `B,D`"
@@ -32,10 +33,64 @@ pub fn letters(building: Building) -> List<Text> {
   out
 }
 
-// Some car could take a passenger between these floors, but every such car is out.
-pub spec fn is_lost_trip(building: Building, from: Floor, to: Floor) -> Bool {
-  from != to
-    and any car in building.cars { car.floors.has(from) and car.floors.has(to) }
+// Says how many trips, and which floors, have lost all of their cars. Returns none if no trip has.
+pub fn warning(building: Building) -> Text? {
+  claim match result {
+    some(text) => text.starts_with("Warning: ")
+    none => every trip: Trip { not is_lost_trip(building, trip) }
+  }
+
+  trips = usual_trips(building)
+  lost = trips.count(trip => not trip.is_served_in(building))
+  if lost == 0 { return none }
+
+  var text = "Warning: {lost.with_commas()} of {trips.size.with_commas()} trips have no car in "
+    + "service, so nobody makes them and the waits aren't comparable."
+  floors = lost_floors(building)
+  if not floors.is_empty() {
+    text.add("\nFloors with no car in service: {floor_ranges(floors)}")
+  }
+
+  text
+}
+
+// The trips that some car serves when none is out.
+fn usual_trips(building: Building) -> List<Trip> {
+  claim every trip: Trip {
+    if is_lost_trip(building, trip) { result.has(trip) }
+  }
+
+  var trips = List<Trip>()
+  for from in 0..building.top_floor + 1 {
+    invariant every trip: Trip {
+      if is_lost_trip(building, trip) and trip.from < from { trips.has(trip) }
+    }
+
+    for to in 0..building.top_floor + 1 {
+      invariant every trip: Trip {
+        if is_lost_trip(building, trip) and (trip.from, trip.to) < (from, to) { trips.has(trip) }
+      }
+
+      if from != to and building.cars.any(car => car.floors.has(from) and car.floors.has(to)) {
+        trips.push(Trip { from, to })
+      }
+    }
+  }
+
+  trips
+}
+
+fn lost_floors(building: Building) -> List<Floor> {
+  List<Floor>.filled_by(building.top_floor + 1, floor => floor).filter(floor => {
+    building.cars.any(car => car.floors.has(floor))
+      and not building.cars.any(car => car.is_in_service and car.floors.has(floor))
+  })
+}
+
+// Some car stops at both of its floors, but every such car is out.
+pub spec fn is_lost_trip(building: Building, trip: Trip) -> Bool {
+  Trip { from, to } = trip
+  any car in building.cars { car.floors.has(from) and car.floors.has(to) }
     and every car in building.cars {
       if car.floors.has(from) and car.floors.has(to) { not car.is_in_service }
     }
