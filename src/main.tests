@@ -808,3 +808,8 @@ test "in any small building, compare warns of just what's lost" (world: World, o
 
     """
 }
+
+test "a second fault doesn't hide the first" {
+  expect liftdiff("compare --fault beeline --fault short-mask") == 2
+  expect Stdout.out == "" and has_logged("--fault may only be given once")
+}
