@@ -46,7 +46,8 @@ They hold in every building, built in or described.
   pattern's shares.
 - The warning of lost trips is printed even with `--passengers 0`, but not by a command that's
   refused before any run. `replay` and `shrink` print none, since they refuse anybody on such a trip.
-- The lists of a repeated `--out-of-service` add up.
+- The lists of a repeated `--out-of-service` add up. Any other option but `--fault` takes its last
+  value.
 - While the cars in service still serve every trip that the building does, a seed gives the same
   passengers as it does with no car out.
 - A car with nothing to do stays where it is.

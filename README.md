@@ -145,6 +145,8 @@ floors).
 | deaf-top | A call from the top floor is never answered. |
 | zone-blind | A car is thought to serve any destination, which only matters if some car skips a floor. |
 
+A second `--fault`, even the same one, is refused with exit code 2.
+
 ## How far to trust it
 Nothing is proved about the Rust, and the proofs suppose that calls to it return. They don't rule
 out a panic, in either language. Below, a tick is a tenth of a second, and a booking is a seat

@@ -138,6 +138,8 @@ fn compare_traffic(edit out: Output, options: Compare) -> Outcome {
     was_warned() or every trip: Trip { not outage.is_lost_trip(tried.building, trip) }
   }
 
+  if is_fault_repeated() { fail bad_input("--fault may only be given once") }
+
   Compare { traffic: pattern, fault, .. } = options
   building = with_outage(chosen_building(options), options.out_of_service)
   if options.passengers > 0 and not building.has_car_in_service() {
@@ -168,6 +170,12 @@ fn compare_traffic(edit out: Output, options: Compare) -> Outcome {
 
 spec fn was_warned() -> Bool {
   any Output.print(_, text) returned _ { text.starts_with("Warning: ") }
+}
+
+// `cli` can only refuse repeats of every option, and a List's help would say "can be repeated". It
+// takes no separate value that starts with `--`, so each of these arguments is the option itself.
+fn is_fault_repeated() -> Bool {
+  Env.args().count(argument => argument == "--fault" or argument.starts_with("--fault=")) > 1
 }
 
 fn chosen_building(options: Compare) -> Building {
