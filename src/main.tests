@@ -215,7 +215,7 @@ test "they agree in a building whose cars differ" {
   io.save("clinic.txt", clinic)
   expect liftdiff("replay clinic.txt") == 0
   expect Stdout.out == """
-    clinic.txt: they agree on 8 calls (1 tied, 1 with a car full, 1 held); longest wait 17.7 s
+    clinic.txt: they agree on 8 calls (1 tied, 2 with a car full, 5 held); longest wait 17.7 s
 
     """
 }
@@ -431,8 +431,8 @@ test "a description of the hospital gets the hospital's passengers, under its ow
     "compare --building-file ward.txt --traffic lunch --passengers 60 --seed 4 --runs 2"
   ) == 0
   expect Stdout.out == """
-    ward, lunch, seed 4: they agree on 60 calls (2 tied, 56 with a car full, 28 held); longest wait 84.8 s
-    ward, lunch, seed 5: they agree on 60 calls (4 tied, 42 with a car full, 20 held); longest wait 107.8 s
+    ward, lunch, seed 4: they agree on 60 calls (2 tied, 56 with a car full, 36 held); longest wait 84.8 s
+    ward, lunch, seed 5: they agree on 60 calls (4 tied, 42 with a car full, 21 held); longest wait 107.8 s
 
     """
 
@@ -646,7 +646,7 @@ test "a call is held, or a full car overfilled, while a car that's out stands em
 test "compare takes a car out of service" {
   expect liftdiff("compare --out-of-service B") == 0
   expect Stdout.out == """
-    office, morning, seed 1: they agree on 200 calls (8 tied, 99 with a car full, 36 held); longest wait 113.2 s
+    office, morning, seed 1: they agree on 200 calls (8 tied, 99 with a car full, 54 held); longest wait 113.2 s
 
     """
 }
@@ -838,4 +838,28 @@ test "of any options, only a second --fault is refused" (arguments: List<Argumen
     expect exit_code == 0
       and Stdout.out == "office, morning, seed {seed}: there are no passengers\n"
   }
+}
+
+test "with one car left, a call that finds it full is counted, and so are those behind" {
+  expect liftdiff("compare --building flats --out-of-service A") == 0
+  expect Stdout.out == """
+    flats, morning, seed 1: they agree on 200 calls (0 tied, 143 with a car full, 192 held); longest wait 578.6 s
+
+    """
+
+  io.save("eight.txt", "building flats\nout-of-service A\n" + "0 0 3\n".repeat(8))
+  expect liftdiff("replay eight.txt") == 0
+  expect Stdout.out == """
+    eight.txt: they agree on 8 calls (0 tied, 1 with a car full, 4 held); longest wait 28.3 s
+
+    """
+}
+
+test "an outage that loses no trip shows in the counts, with no warning" {
+  io.save("z.txt", two_zones)
+  expect liftdiff("compare --building-file z.txt --out-of-service A") == 0
+  expect Stdout.out == """
+    z, morning, seed 1: they agree on 200 calls (0 tied, 46 with a car full, 109 held); longest wait 104.2 s
+
+    """
 }
