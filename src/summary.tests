@@ -1,5 +1,5 @@
 import ./building { CarPlan, Site }
-import ./helpers { annex, passengers_of }
+import ./helpers { World, annex, passengers_of }
 import ./simulator
 
 test "ties, full cars and held calls are counted" {
@@ -26,6 +26,43 @@ test "a car that's out of service is neither tied nor full" {
   passengers = passengers_of([(0, 0, 1)])
   expect agreement(building, passengers, simulator.run(building, passengers))
     .starts_with("they agree on 1 call (0 tied, 0 with a car full, 0 held)")
+}
+
+// A plain model of one call, which keeps its own count of the seats that are taken. Returns whether
+// it ever found one of its cars full, and whether its car was sent after it was made.
+fn follow_call(building: Building, caller: Size, call: Passenger, log: [Event]) -> (Bool, Bool) {
+  var taken = List.filled(building.cars.size, 0), found_car_full = false
+  for event in log {
+    if event.what is :arrived(car) { taken[car] -= 1 }
+    :decided(_, answer) = event.what else continue
+    if event.passenger == caller {
+      for index, car in building.cars {
+        serves =
+          car.is_in_service and car.floors.has(call.trip.from) and car.floors.has(call.trip.to)
+        if serves and taken[index] == car.seats { found_car_full = true }
+      }
+
+      if answer.car is not none { return (found_car_full, event.tick > 10 * call.second) }
+    }
+
+    if answer.car is some(car) { taken[car] += 1 }
+  }
+
+  panic("everybody is sent a car")
+}
+
+test "the counts say what happened to each call, in any small building" (world: World, out: u8) {
+  (building, passengers) = world.with_outage(out)
+  log = simulator.run(building, passengers)
+  var with_full_car = 0, held = 0
+  for caller, call in passengers {
+    (found_car_full, was_sent_late) = follow_call(building, caller, call, log)
+    if found_car_full { with_full_car += 1 }
+    if was_sent_late { held += 1 }
+  }
+
+  counts = " tied, {with_full_car} with a car full, {held} held)"
+  expect passengers.is_empty() or agreement(building, passengers, log).contains(counts)
 }
 
 expect incident(:overdue(2017, 1, 2)) == "at 3:21.7, car B is overdue to deliver Cy"
