@@ -17,8 +17,8 @@ They hold in every building, built in or described.
 8. The new dispatcher never sends a car for a trip that it doesn't serve.
 9. No generated or shrunken case has a passenger whom no car in service serves.
 10. A car that's out of service is never sent, whatever the fault, and never moves.
-11. With no car out of service, every answer and every saved case is as it was before cars could be
-    taken out.
+11. For every input that's read as in earlier versions, each assignment, wait, story and saved case
+    is as it was.
 12. A finished run's line is never lost because I interrupt what follows it.
 13. If cars that are out leave a trip with no car, `compare` never gives a verdict without telling me
     so.
@@ -39,7 +39,6 @@ They hold in every building, built in or described.
 - A call is held while every car that serves it is full, and later calls wait behind it even if
   their own cars are free. It's tried again, with another timeline entry, whenever anybody gets off
   any car.
-- "Tied" and "with a car full" count only the cars in service that serve the call.
 - Traffic keeps each pattern's shares from and to the lobby. Any other group starts at any served
   floor with equal odds, and each person goes to any floor that a car can take them to from there.
 - If no car in service serves the lobby, every group starts at any served floor, whatever the

@@ -122,6 +122,12 @@ The cheapest car is sent. A tie goes to the lighter load, and then to the first 
 that serves the trip is full, the call is held, and later calls wait behind it. It's tried again
 whenever anybody gets off any car.
 
+A run that agrees counts its hard calls, each at most once in each figure:
+- **Tied:** when its car was sent, another that could take it cost the same.
+- **With a car full:** at some time that it was tried, a car in service that serves its trip was
+  full. A call isn't tried while it waits behind another.
+- **Held:** its car was sent later than the call was made, if only because it waited behind another.
+
 The built-in buildings' cars all start at floor 0, and serve every floor.
 
 | `--building` | Floors | Cars | People in a car | Speed | Calls a minute in a rush |

@@ -8,22 +8,19 @@ import ./wording { car_letter, clock, person, seconds }
 
 // Counts the hard cases too, so that a reader can see whether the traffic had any.
 pub fn agreement(building: Building, passengers: [Passenger], log: [Event]) -> Text {
-  var ties = 0, with_full_car = 0, held = Set<Size>()
+  var ties = 0, with_full_car = Set<Size>(), held = 0
   for event in log {
     :decided(_, answer) = event.what else continue
-    if answer.car is none {
-      held.add(event.passenger)
-      continue
-    }
-
+    caller = passengers[event.passenger]
     if is_tie(answer) { ties += 1 }
-    if has_full_car(building, passengers[event.passenger].trip, answer) { with_full_car += 1 }
+    if has_full_car(building, caller.trip, answer) { with_full_car.add(event.passenger) }
+    if answer.car is not none and event.tick > caller.call_tick() { held += 1 }
   }
 
   waits = event.waits(log, passengers).map(wait => wait else panic("a run ends when all arrive"))
   longest = waits.max() else return "there are no passengers"
   "they agree on {passengers.size.with_noun("call")} ({ties.with_commas()} tied, "
-    + "{with_full_car.with_commas()} with a car full, {held.size.with_commas()} held); "
+    + "{with_full_car.size.with_commas()} with a car full, {held.with_commas()} held); "
     + "longest wait {seconds(longest)}"
 }
 

@@ -3,11 +3,12 @@ import ./helpers { World, annex, passengers_of }
 import ./simulator
 
 test "ties, full cars and held calls are counted" {
-  // Three cars take two each. The first, third and last callers choose among idle cars.
+  // Three cars take two each. The first, third and last callers choose among idle cars. All but the
+  // first two find a car full.
   passengers = passengers_of(List.filled(7, (0, 0, 1)))
   building = Site.hospital.building()
   expect agreement(building, passengers, simulator.run(building, passengers))
-    .starts_with("they agree on 7 calls (3 tied, 4 with a car full, 1 held); longest wait ")
+    .starts_with("they agree on 7 calls (3 tied, 5 with a car full, 1 held); longest wait ")
 }
 
 test "a full car only counts for the calls that it serves" {
