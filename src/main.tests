@@ -863,3 +863,46 @@ test "an outage that loses no trip shows in the counts, with no warning" {
 
     """
 }
+
+test "a comment ends at a lone carriage return" {
+  io.save("cr.txt", "building office # x\rfault last-tie\r0 0 1\r")
+  expect liftdiff("replay cr.txt") == 1
+  expect Stdout.out == """
+    cr.txt: they disagree at 0:00.0, on call 1 of 1
+
+    Building: office, floors 0 to 11, 4 cars for 8 people each, all starting at floor 0
+    Fault in the old dispatcher: last-tie (an exact tie goes to the last car)
+
+    Passengers:
+      who  calls at  floors  old wait  new wait
+      Ann    0:00.0  0 to 1     0.0 s     0.0 s
+
+    At 0:00.0 they disagree about Ann, who is going from floor 0 to floor 1:
+      car  where          load    stops  old cost  new cost
+      A    floor 0, idle  0 of 8  -            20        20  <- new
+      B    floor 0, idle  0 of 8  -            20        20
+      C    floor 0, idle  0 of 8  -            20        20
+      D    floor 0, idle  0 of 8  -            20        20  <- old
+      The old one sends car D, and the new one sends car A.
+      Both find that these two cars cost the same, but they break the tie differently.
+
+    From then on:
+              with the old dispatcher        with the new dispatcher
+      0:00.0  car D is sent for Ann          car A is sent for Ann
+      0:00.0  Ann gets on car D at floor 0   Ann gets on car A at floor 0
+      0:06.8  Ann gets off car D at floor 1  Ann gets off car A at floor 1
+
+    """
+}
+
+test "a lone carriage return counts toward line numbers" {
+  io.save("mixed.txt", "building flats\r\n# recorded\r0 0 1\n\r1 2 0\r\n2 3 3\r")
+  expect liftdiff("replay mixed.txt") == 2 and Stdout.out == ""
+  expect has_logged("mixed.txt, line 6: the two floors are the same")
+}
+
+test "a building file's lines may end in carriage returns" {
+  io.save("annex.txt", annex.replace("\n", " # checked\r"))
+  expect liftdiff("compare --building-file annex.txt --passengers 1") == 0
+  expect Stdout.out.starts_with("annex, morning, seed 1: they agree on 1 call")
+}
