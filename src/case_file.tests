@@ -146,3 +146,31 @@ test refusal {
   "building flats\nout-of-service A,B\n0 0 1" => (3, :stranded)
   "{annex_lines}9 0 5\n5 0 7\nout-of-service B" => (11, :stranded)
 }
+
+table Ending | characters: Str {
+  lf         | "\n"
+  cr         | "\r"
+  cr_lf      | "\r\n"
+}
+
+// Gives the lines these endings in turn, and a line feed to any that are left over.
+fn with_endings(lines: [Str], endings: [Ending]) -> Text {
+  var text = ""
+  for index, line in lines {
+    text.add(line)
+    ending = endings.get(index) else Ending.lf
+
+    // A line feed would join the carriage return before it, and so lose an empty line.
+    text.add(if ending is :lf and text.ends_with("\r") { "\r\n" } else { ending.characters })
+  }
+
+  text
+}
+
+test "any mix of line endings gives the same case and line numbers" (endings: List<Ending>) {
+  plain = "# Monday\n\n\n{annex_lines}fault overfill # again\n0 0 7 # early\n\n4 8 0\n"
+  mixed = with_endings(plain.lines(), endings)
+  expect parse(mixed) == parse(plain)
+  expect refusal(mixed + "5 3 3") == (17, :going_nowhere)
+  expect refusal(with_endings(["", "# nothing", "", ""], endings)) == (5, :no_building)
+}
