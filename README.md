@@ -49,6 +49,8 @@ Its case.txt is below. Delete a passenger's line, or the fault's, and the replay
     0 3 0
     1 0 3
 
+A line of a case file or a building file may end in LF, CR LF or CR alone.
+
 In a built-in building, a run of 200 passengers takes a few hundredths of a second, and shrinking
 takes from that to about fifteen seconds. Half a million passengers take about a minute and 3 GB.
 

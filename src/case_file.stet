@@ -46,7 +46,8 @@ pub fn format(scenario: Scenario) -> Text {
 
 // Fails with a BadLine, a BadDescription or a BadOutage.
 pub fn parse(text: Str) -> Scenario {
-  lines = text.trim_prefix("\u{feff}").lines()
+  with_line_feeds = text.replace("\r\n", "\n").replace("\r", "\n")
+  lines = with_line_feeds.trim_prefix("\u{feff}").lines()
   described_at =
     lines.find_where(line => words_of(line) is [word, ..] and description.is_keyword(word))
   var draft = Draft { described_on: described_at.map(index => index + 1) }
