@@ -62,10 +62,6 @@ fn usual_trips(building: Building) -> List<Trip> {
 
   var trips = List<Trip>()
   for from in 0..building.top_floor + 1 {
-    invariant every trip: Trip {
-      if is_lost_trip(building, trip) and trip.from < from { trips.has(trip) }
-    }
-
     for to in 0..building.top_floor + 1 {
       invariant every trip: Trip {
         if is_lost_trip(building, trip) and (trip.from, trip.to) < (from, to) { trips.has(trip) }

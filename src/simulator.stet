@@ -123,6 +123,7 @@ fn Simulation.skip_idle_time(edit self, passengers: [Passenger]) -> Bool {
   proof busy_cars_have_time_left(self, passengers)
   if @elevators.any(elevator => not elevator.car.bookings.is_empty()) { return true }
 
+  // The cars are empty, so if nobody is left to call, everybody has arrived.
   proof all_are_delivered(self, passengers)
   caller = passengers.get(@next_caller) else return false
   @tick = max(@tick, caller.call_tick())

@@ -151,11 +151,6 @@ proof fn none_is_overdue(simulation: Simulation, passengers: [Passenger]) {
     so_far = journey(simulation.log, passenger)
     so_far.stage is :delivered
       or simulation.tick <= so_far.sent_at + longest_journey(simulation.building)
-  } by {
-    prove is_nobody_overdue(
-      simulation.elevators[journey(simulation.log, passenger).car],
-      simulation.tick,
-    )
   }
 }
 
@@ -182,8 +177,6 @@ proof fn busy_cars_have_time_left(simulation: Simulation, passengers: [Passenger
   require is_sound(simulation, passengers)
   claim every elevator in simulation.elevators {
     if not elevator.car.bookings.is_empty() { ticks_left(simulation) > 0 }
-  } by {
-    prove is_in_care_of(journey(simulation.log, elevator.car.bookings[0].passenger), elevator.index)
   }
 }
 
