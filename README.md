@@ -193,6 +193,10 @@ that's taken from when a car is sent for somebody until they get off.
 - The exit code is never 0 after a disagreement, never 1 without a story, and neither if a
   comparison was stopped or its output couldn't be written. Every story is made from a real
   comparison of the passengers in it, but its wording, and that it's printed, are only tested.
+- No output waits in a buffer. Unless a write has failed, something is written after each run, before
+  shrinking or the next run begins. That it's the run's own line is only tested.
+- If cars that are out leave a trip with no car, `compare` makes a warning before its first run. Its
+  counts and floors, and that it reaches the output, just once and only then, are only tested.
 
 **Checked on every run,** which stops with exit code 3 otherwise:
 - At each step, both simulators' cars are inside their shafts and their limits of speed and
@@ -216,8 +220,10 @@ A case file is also read back and compared before it's saved, and a difference i
   any one passenger.
 - That the building, the cars that are out, the fault, the seeds and the passengers are those that
   the options or the file ask for, that each car starts on its own floor, and that a bad description
-  or list is refused.
+  or list, or a second `--fault`, is refused.
+- That a case is still saved when the output can't be written.
 - That a held call is tried again as soon as anybody gets off a car.
-- The waits that are printed, and the counts of tied, full and held calls.
-- How long doors and flights take, the traffic, the case files' format, the story, and all of the
-  Rust.
+- The waits that are printed, and the counts of tied, full and held calls. The last two are compared
+  with a plain model in generated small buildings.
+- How long doors and flights take, the traffic, the case files' format and line endings, the story,
+  and all of the Rust.
