@@ -1,7 +1,7 @@
-import glue
 import ./building { Building, Site }
 import ./helpers { World, annex, passengers_of }
 import ./old_simulator { Fault, OldSimulator }
+import ./stand_ins { Fickle }
 import ./traffic
 
 fn decided(passenger: Size, cost: Int, car: Size?, floor: u8 = 0) -> Event {
@@ -104,24 +104,8 @@ test "shrinking leaves the same cars out, and gives nobody a trip that only they
   expect small?.passengers == passengers_of([(0, 0, 6)])
 }
 
-// An old simulator that only breaks a tie wrongly if somebody else is going to call.
-type LooksAhead {}
-
-LooksAhead is OldSimulator {
-  fn run(
-    self,
-    building: Building,
-    passengers: [Passenger],
-    _fault: Fault?,
-  ) -> OldSimulator.RunStep {
-    real_fault: Fault? = if passengers.size > 1 { :last_tie } else { none }
-    :ok(OldSimulator.run(building, passengers, real_fault, _ => {}))
-  }
-
-  fn run_watch(self, take _call: glue.Paused) -> OldSimulator.RunStep { panic("it shows no steps") }
-}
-
-test "a later passenger is kept if the disagreement needs them" with OldSimulator = LooksAhead {} {
+test "a later passenger is kept if the disagreement needs them"
+    with OldSimulator = Fickle { quirk: :looks_ahead } {
   passengers = passengers_of([(0, 0, 5), (60, 3, 1), (90, 2, 4)])
   small =
     checked_smallest_case(Scenario { building: Site.flats.building(), fault: none, passengers })

@@ -4,7 +4,7 @@ import ./building { Building, Floor }
 import ./helpers { World }
 import ./motion_model { Motion, MotionModel }
 import ./old_simulator { OldSimulator, Step }
-import ./passenger { Passenger }
+import ./stand_ins { Fickle, Stalling }
 import ./wording { floor_ranges }
 
 with Env = FakeEnv.new(),
@@ -75,29 +75,11 @@ test "an old simulator that loses its passengers isn't said to agree" {
   expect has_logged("the simulators differ at event 1, but not over an assignment")
 }
 
-// An old simulator whose fault wears off after some runs.
-type Fickle { faulty_runs: Int }
-
-Fickle is OldSimulator {
-  fn run(
-    edit self,
-    building: Building,
-    passengers: [Passenger],
-    fault: Fault?,
-  ) -> OldSimulator.RunStep {
-    @faulty_runs -= 1
-    real_fault: Fault? = if @faulty_runs >= 0 { fault } else { none }
-    :ok(OldSimulator.run(building, passengers, real_fault, _ => {}))
-  }
-
-  fn run_watch(self, take _call: glue.Paused) -> OldSimulator.RunStep { panic("it shows no steps") }
-}
-
 test "a disagreement that doesn't repeat isn't told or saved" {
   io.save("case", "building flats\nfault last-tie\n0 0 1\n")
 
   // With one faulty run the shrinker never sees it, and with two the last replay doesn't.
-  with OldSimulator = Fickle { faulty_runs: each(1, 2) } {
+  with OldSimulator = Fickle { quirk: :wears_off(each(1, 2)) } {
     expect liftdiff("shrink case --save small") == 3
   }
 
@@ -146,33 +128,11 @@ test "a story that can't be written is an error" {
   expect liftdiff("replay case") == 2 and has_logged("can't write the output")
 }
 
-// An old simulator with a car that never leaves the lobby. The real one would never return.
-type NeverLeaves { tick: Size = 0 }
-
-fn NeverLeaves.show_steps(edit self) -> OldSimulator.RunStep {
-  if @tick > 100_000 { return :ok([]) }
-  first = @tick
-  @tick += 250
-  steps =
-    List.filled_by(1000, at => Step { tick: first + at / 4, car: at % 4, height: 0, speed: 0 })
-  :watch(glue.Paused.made_up(), steps)
-}
-
-NeverLeaves is OldSimulator {
-  fn run(
-    edit self,
-    _building: Building,
-    _passengers: [Passenger],
-    _fault: Fault?,
-  ) -> OldSimulator.RunStep {
-    @show_steps()
+test "an old simulator whose car stalls is stopped" {
+  with OldSimulator = Stalling { served: 0, stall: :parked } {
+    expect liftdiff("compare --passengers 1") == 3
   }
 
-  fn run_watch(edit self, take _call: glue.Paused) -> OldSimulator.RunStep { @show_steps() }
-}
-
-test "an old simulator whose car stalls is stopped" with OldSimulator = NeverLeaves {} {
-  expect liftdiff("compare --passengers 1") == 3
   expect has_logged("seed 1: in the old simulator, at 20:34.8, the cars have stalled")
 }
 

@@ -4,6 +4,7 @@ import ./building { CarPlan, Floor, Site }
 import ./helpers { World, annex, expect_everybody_served, floors_from, passengers_of }
 import ./motion_model { MotionModel }
 import ./simulator
+import ./stand_ins { Stall, Stalling }
 import ./traffic { Pattern }
 
 test "old and new agree in any small building" (world: World) {
@@ -179,52 +180,6 @@ test "neither a long queue nor a long lull is taken for a stall, with any fault"
   log = run(building, passengers, each(Fault.all))
   expect log.count(event => event.what is :arrived(_)) == passengers.size
   expect event.waits(log, passengers)[299] is some(ticks) and ticks > 2 * longest_journey(building)
-}
-
-// What the cars do forever, once they've stopped delivering anybody.
-type Stall = parked | rocking | parked_with_clock_stopped
-
-// An old simulator that serves the first few passengers properly, and then stalls.
-type Stalling { served: Size, stall: Stall, last_steps: List<Step> = [], batches: Size = 0 }
-
-Stalling is OldSimulator {
-  fn run(
-    edit self,
-    building: Building,
-    passengers: [Passenger],
-    fault: Fault?,
-  ) -> OldSimulator.RunStep {
-    var shown = List.filled_by(building.cars.size, car => {
-      Step { tick: 0, car, height: building.height_of(building.cars[car].start), speed: 0 }
-    })
-
-    _ = OldSimulator.run(
-      building,
-      passengers.first_items(@served),
-      fault,
-      steps => shown.extend(steps),
-    )
-    @last_steps = shown.last_items(building.cars.size)
-    :watch(glue.Paused.made_up(), shown)
-  }
-
-  fn run_watch(edit self, take _call: glue.Paused) -> OldSimulator.RunStep {
-    @batches += 1
-    if @batches > 100 { panic("the stalled run was never stopped") }
-
-    // A rocking car goes a millimeter toward the middle of its shaft, and back.
-    var steps = List<Step>()
-    for round in 0..200 {
-      for Step { tick, car, height, .. } in @last_steps {
-        sway = if @stall is not :rocking { 0 } else if height == 0 { 1 } else { -1 }
-        (offset, speed) = if round % 2 == 0 { (sway, sway) } else { (0, -sway) }
-        later = if @stall is :parked_with_clock_stopped { 0 } else { 200 * @batches + round }
-        steps.push(Step { tick: tick + later, car, height: height + offset, speed })
-      }
-    }
-
-    :watch(glue.Paused.made_up(), steps)
-  }
 }
 
 test "a run is stopped however and whenever its cars stall" (
