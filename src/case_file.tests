@@ -1,4 +1,4 @@
-import ./helpers { World, annex, passengers_of }
+import ./helpers { World, annex, annex_lines, describable, passengers_of }
 
 test "what's saved reads back the same" (world: World, fault: Fault?) {
   scenario = Scenario { building: Site.office.building(), fault, passengers: world.passengers() }
@@ -26,19 +26,6 @@ test "a file written by hand may have comments, loose spacing and calls out of o
   expect scenario.passengers == passengers_of([(2, 3, 1), (2, 0, 1), (9, 5, 0)])
 }
 
-const annex_lines = """
-  building annex
-  top 9
-  height 3.50
-  speed 2.50
-  acceleration 1.0
-  doors 3.0
-  rush 24
-  car 8 0 0-5
-  car 12 9 0,6-9
-
-  """
-
 test "a case in a described building is written with the whole description" {
   expect format(Scenario {
     building: annex(),
@@ -48,8 +35,7 @@ test "a case in a described building is written with the whole description" {
 }
 
 test "a described building reads back the same" (world: World, fault: Fault?) {
-  // A generated drive may be stronger than a description allows.
-  building = Building { ..world.building(), acceleration: 1 + world.acceleration % 20 }
+  building = describable(world.building())
   scenario = Scenario { building, fault, passengers: world.passengers() }
   expect parse(format(scenario)) == scenario
 }
@@ -67,9 +53,8 @@ test "the cars that are out are written in order, between the building and the f
 }
 
 test "any cars that are out read back the same" (world: World, out: u8, fault: Fault?) {
-  (drawn, passengers) = world.with_outage(out)
-  building = Building { ..drawn, acceleration: 1 + world.acceleration % 20 }
-  scenario = Scenario { building, fault, passengers }
+  (building, passengers) = world.with_outage(out)
+  scenario = Scenario { building: describable(building), fault, passengers }
   expect parse(format(scenario)) == scenario
 }
 

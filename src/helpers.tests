@@ -28,6 +28,20 @@ pub fn annex() -> Building {
   }
 }
 
+// The same building, as a saved case describes it.
+pub const annex_lines = """
+  building annex
+  top 9
+  height 3.50
+  speed 2.50
+  acceleration 1.0
+  doors 3.0
+  rush 24
+  car 8 0 0-5
+  car 12 9 0,6-9
+
+  """
+
 // A generated building and its traffic. The buildings are small and the calls are close together,
 // so that ties and full cars are common.
 pub data World {
@@ -94,36 +108,44 @@ pub fn World.with_outage(self, out: u8) -> (Building, List<Passenger>) {
   (building, passengers)
 }
 
+// A World's drive may be stronger than a description allows, so this brings it within the limit.
+pub fn describable(building: Building) -> Building {
+  Building { ..building, acceleration: 1 + building.acceleration % 20 }
+}
+
+type Stage = calling | waiting_for(car: Size) | riding(car: Size) | delivered
+
 // Reads a log as a passenger would: everybody is sent one car in service that serves their floors,
 // gets on it and gets off it, in that order and never before they call. No car has more riders than
 // it holds.
 pub fn expect_everybody_served(building: Building, passengers: [Passenger], log: [Event]) {
-  var stages = List.filled(passengers.size, 0), sent = List.filled(passengers.size, 0)
+  var stages = List.filled(passengers.size, Stage.calling)
   var riders = List.filled(building.cars.size, 0)
   for event in log {
     expect event.tick >= passengers[event.passenger].second * 10
     edit stage = stages[event.passenger]
     match event.what {
       :decided(_, answer) => {
-        expect stage == 0
-        sent[event.passenger] = answer.car else continue
+        expect stage == :calling
+        car = answer.car else continue
         Trip { from, to } = passengers[event.passenger].trip
-        CarPlan { floors, is_in_service, .. } = building.cars[sent[event.passenger]]
+        CarPlan { floors, is_in_service, .. } = building.cars[car]
         expect is_in_service and floors.has(from) and floors.has(to)
+        stage = :waiting_for(car)
       }
       :boarded(car) => {
+        expect stage == :waiting_for(car)
         riders[car] += 1
-        expect stage == 1 and car == sent[event.passenger]
         expect riders[car] <= building.cars[car].seats
+        stage = :riding(car)
       }
       :arrived(car) => {
+        expect stage == :riding(car)
         riders[car] -= 1
-        expect stage == 2 and car == sent[event.passenger]
+        stage = :delivered
       }
     }
-
-    stage += 1
   }
 
-  expect stages.all(stage => stage == 3)
+  expect stages.all(stage => stage == :delivered)
 }

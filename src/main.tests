@@ -1,7 +1,7 @@
 import glue
 import system { FakeDisk, FakeEnv, FakeLog, FakeStdout }
 import ./building { Building, Floor }
-import ./helpers { World }
+import ./helpers { World, annex_lines, describable }
 import ./motion_model { Motion, MotionModel }
 import ./old_simulator { OldSimulator, Step }
 import ./stand_ins { Fickle, Stalling }
@@ -136,19 +136,6 @@ test "an old simulator whose car stalls is stopped" {
   expect has_logged("seed 1: in the old simulator, at 20:34.8, the cars have stalled")
 }
 
-const annex = """
-  building annex
-  top 9
-  height 3.5
-  speed 2.5
-  acceleration 1
-  doors 3
-  rush 24
-  car 8 0 0-5
-  car 12 9 0,6-9
-
-  """
-
 test "they agree in a building whose cars differ" {
   clinic = """
     building clinic-2
@@ -181,7 +168,7 @@ test "they agree in a building whose cars differ" {
 }
 
 test "a story lists the cars, and a zone-blind car makes the trip" {
-  io.save("annex.txt", annex + "fault zone-blind\n0 0 7\n4 8 0\n")
+  io.save("annex.txt", annex_lines + "fault zone-blind\n0 0 7\n4 8 0\n")
   expect liftdiff("replay annex.txt") == 1
   expect Stdout.out == """
     annex.txt: they disagree at 0:00.0, on call 1 of 2
@@ -366,7 +353,7 @@ test "a shrunken case keeps its building, and replays with no other file" {
 }
 
 test "a passenger whom no car serves is refused by line number" {
-  io.save("across.txt", annex + "0 0 7\n5 3 8\n")
+  io.save("across.txt", annex_lines + "0 0 7\n5 3 8\n")
   expect liftdiff("{each("replay", "shrink")} across.txt") == 2 and Stdout.out == ""
   expect has_logged("across.txt, line 11: no car serves both floors")
 }
@@ -403,7 +390,7 @@ test "a description of the hospital gets the hospital's passengers, under its ow
 }
 
 test "a case that's found in a building file replays without it" {
-  io.save("annex.txt", annex)
+  io.save("annex.txt", annex_lines)
   expect liftdiff("compare --building-file annex.txt --fault zone-blind --save case") == 1
   expect Stdout.out.starts_with("annex, morning, seed 1: they disagree")
   io.remove("annex.txt")
@@ -417,28 +404,28 @@ test "a building file may just name a built-in building" {
 }
 
 test "a building file that lacks a line is refused, and the line is named" {
-  io.save("annex.txt", annex.replace("doors 3\n", ""))
+  io.save("annex.txt", annex_lines.replace("doors 3.0\n", ""))
   expect liftdiff("compare --building-file annex.txt") == 2 and Stdout.out == ""
   expect has_logged("annex.txt, line 9: the description ends with no line for `doors`")
 }
 
 test "a building file can't have a fault or passengers" {
-  io.save("annex.txt", annex + each("fault overfill", "0 0 1"))
+  io.save("annex.txt", annex_lines + each("fault overfill", "0 0 1"))
   expect liftdiff("compare --building-file annex.txt") == 2 and Stdout.out == ""
   expect has_logged("annex.txt: a building file can't have a fault or passengers")
 }
 
 test "a building file can't go with --building, even for the default one" {
-  io.save("annex.txt", annex)
+  io.save("annex.txt", annex_lines)
   expect liftdiff("compare --building-file annex.txt --building {each("office", "tower")}") == 2
   expect Stdout.out == "" and has_logged("but not both")
 }
 
 test "compare won't overwrite its building file" {
-  io.save("annex.txt", annex)
+  io.save("annex.txt", annex_lines)
   fault = each("", "--fault zone-blind")
   expect liftdiff("compare --building-file annex.txt {fault} --save ./annex.txt") == 2
-  expect Stdout.out == "" and io.read_text("annex.txt") == annex
+  expect Stdout.out == "" and io.read_text("annex.txt") == annex_lines
 }
 
 test "a case file takes a car out of service, even after its passengers" {
@@ -469,13 +456,13 @@ test "a letter that the building has no car for is refused by line number" {
 }
 
 test "a passenger whose only car is out of service is refused by line number" {
-  io.save("annex.txt", annex + "0 0 3\n5 0 7\nout-of-service B\n")
+  io.save("annex.txt", annex_lines + "0 0 3\n5 0 7\nout-of-service B\n")
   expect liftdiff("{each("replay", "shrink")} annex.txt") == 2 and Stdout.out == ""
   expect has_logged("annex.txt, line 11: every car that serves both floors is out of service")
 }
 
 test "a building file can't take a car out of service" {
-  io.save("b.txt", each("building office\n", annex) + "out-of-service B\n")
+  io.save("b.txt", each("building office\n", annex_lines) + "out-of-service B\n")
   expect liftdiff("compare --building-file b.txt") == 2 and Stdout.out == ""
   expect has_logged("b.txt: a building file can't have an `out-of-service` line")
 }
@@ -672,7 +659,7 @@ const trips_are_lost =
   "trips have no car in service, so nobody makes them and the waits aren't comparable."
 
 test "with a zone's only car out, the other zone's traffic is compared" {
-  io.save("annex.txt", annex)
+  io.save("annex.txt", annex_lines)
   (car, trips, floors) = each(("A", 30, "1-5"), ("B", 20, "6-9"))
   expect liftdiff("compare --building-file annex.txt --passengers 30 --out-of-service {car}") == 0
   expect Stdout.out.starts_with(
@@ -756,8 +743,7 @@ fn expected_warning(building: Building) -> Text {
 }
 
 test "in any small building, compare warns of just what's lost" (world: World, out: u8) {
-  // A generated drive may be stronger than a description allows.
-  whole = Building { ..world.building(), acceleration: 10 }
+  whole = describable(world.building())
   io.save("small.txt", "building small\n{description.format(whole)}")
   (building, _) = world.with_outage(out)
   options = outage.letters(building).map(car => "--out-of-service {car}").join(" ")
@@ -862,7 +848,7 @@ test "a lone carriage return counts toward line numbers" {
 }
 
 test "a building file's lines may end in carriage returns" {
-  io.save("annex.txt", annex.replace("\n", " # checked\r"))
+  io.save("annex.txt", annex_lines.replace("\n", " # checked\r"))
   expect liftdiff("compare --building-file annex.txt --passengers 1") == 0
   expect Stdout.out.starts_with("annex, morning, seed 1: they agree on 1 call")
 }

@@ -7,6 +7,12 @@ import ./simulator
 import ./stand_ins { Stall, Stalling }
 import ./traffic { Pattern }
 
+fn expect_both_deliver_alike(building: Building, passengers: [Passenger]) {
+  log = simulator.run(building, passengers)
+  expect run(building, passengers, none) == log
+  expect_everybody_served(building, passengers, log)
+}
+
 test "old and new agree in any small building" (world: World) {
   (building, passengers) = (world.building(), world.passengers())
   expect run(building, passengers, none) == simulator.run(building, passengers)
@@ -17,9 +23,7 @@ test "old and new agree with any cars out of service, and everybody arrives" (
   out: u8,
 ) {
   (building, passengers) = world.with_outage(out)
-  log = simulator.run(building, passengers)
-  expect run(building, passengers, none) == log
-  expect_everybody_served(building, passengers, log)
+  expect_both_deliver_alike(building, passengers)
 }
 
 test "an old car that's out of service is never priced, sent or moved, whatever the fault" (
@@ -45,9 +49,7 @@ test "an old car that's out of service is never priced, sent or moved, whatever 
 test "old and new agree on every pattern in every building, and everybody arrives" {
   building = each(Site.all).building()
   passengers = traffic.generate(building, each(Pattern.all), 60, 1)
-  log = simulator.run(building, passengers)
-  expect run(building, passengers, none) == log
-  expect_everybody_served(building, passengers, log)
+  expect_both_deliver_alike(building, passengers)
 }
 
 // A run that's stopped as unsafe, overdue or stalled would fail these.
@@ -66,9 +68,7 @@ test "old and new agree at each end of each figure that a description allows" {
   }
 
   passengers = passengers_of([(0, 1, 0), (0, 0, 2), (0, 2, 1), (1, 0, 1)])
-  log = simulator.run(building, passengers)
-  expect run(building, passengers, none) == log
-  expect_everybody_served(building, passengers, log)
+  expect_both_deliver_alike(building, passengers)
 }
 
 test "old and new agree with 26 cars, on floors so close that braking takes many of them" {
@@ -87,9 +87,7 @@ test "old and new agree with 26 cars, on floors so close that braking takes many
   }
 
   passengers = traffic.generate(building, :lunch, 40, 1)
-  log = simulator.run(building, passengers)
-  expect run(building, passengers, none) == log
-  expect_everybody_served(building, passengers, log)
+  expect_both_deliver_alike(building, passengers)
 }
 
 test "old and new agree in a crowd that has both kinds of tie, and fills every car" {
