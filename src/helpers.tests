@@ -42,6 +42,14 @@ pub const annex_lines = """
 
   """
 
+const stories = embed "stories/"
+
+// The text of stories/NAME.txt.
+pub fn whole_story(name: Str) -> Text {
+  (_, bytes) = stories.first_where(((file, _)) => file == "{name}.txt") else panic("no such story")
+  bytes.utf8_lossy()
+}
+
 // A generated building and its traffic. The buildings are small and the calls are close together,
 // so that ties and full cars are common.
 pub data World {

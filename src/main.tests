@@ -1,24 +1,12 @@
 import glue
-import system { FakeDisk, FakeEnv, FakeLog, FakeStdout }
 import ./building { Building, Floor }
-import ./helpers { World, annex_lines, describable }
+import ./helpers { World, annex_lines, describable, whole_story }
 import ./motion_model { Motion, MotionModel }
 import ./old_simulator { OldSimulator, Step }
 import ./stand_ins { Fickle, Stalling }
 import ./wording { floor_ranges }
 
-with Env = FakeEnv.new(),
-  Fs, Disk, FileInfo, FileControl = FakeDisk.new(),
-  Log = FakeLog.new(),
-  Stdout, Console = FakeStdout.new()
-
-fn liftdiff(arguments: Str) -> u8 {
-  Env.arguments = arguments.words().map(word => "{word}")
-  Stdout.out = ""
-  main()
-}
-
-fn has_logged(message: Str) -> Bool { Log.lines.any(line => line.contains(message)) }
+with main
 
 test "with no fault, each run gets a line that says they agree" {
   expect liftdiff("compare --runs 2") == 0
@@ -167,113 +155,6 @@ test "they agree in a building whose cars differ" {
     """
 }
 
-test "a story lists the cars, and a zone-blind car makes the trip" {
-  io.save("annex.txt", annex_lines + "fault zone-blind\n0 0 7\n4 8 0\n")
-  expect liftdiff("replay annex.txt") == 1
-  expect Stdout.out == """
-    annex.txt: they disagree at 0:00.0, on call 1 of 2
-
-    Building: annex, floors 0 to 9
-      car A holds 8, starts at floor 0 and serves 0-5
-      car B holds 12, starts at floor 9 and serves 0,6-9
-    Fault in the old dispatcher: zone-blind (a car is thought to serve any destination)
-
-    Passengers:
-      who  calls at  floors  old wait  new wait
-      Ann    0:00.0  0 to 7     0.0 s    15.2 s
-      Bo     0:04.0  8 to 0     3.8 s    33.4 s
-
-    At 0:00.0 they disagree about Ann, who is going from floor 0 to floor 7:
-      car  where          load     stops  old cost  new cost
-      A    floor 0, idle  0 of 8   -            20         -  <- old
-      B    floor 9, idle  0 of 12  -            38        38  <- new
-      The old one sends car A, and the new one sends car B.
-      Only the old one thinks that car A can take the call.
-
-    From then on:
-              with the old dispatcher        with the new dispatcher
-      0:00.0  car A is sent for Ann          car B is sent for Ann
-      0:00.0  Ann gets on car A at floor 0
-      0:04.0  car B is sent for Bo           car B is sent for Bo
-      0:07.8  Bo gets on car B at floor 8
-      0:15.2                                 Ann gets on car B at floor 0
-      0:15.3  Ann gets off car A at floor 7
-      0:24.5  Bo gets off car B at floor 0
-      0:30.5                                 Ann gets off car B at floor 7
-      0:37.4                                 Bo gets on car B at floor 8
-      0:54.1                                 Bo gets off car B at floor 0
-
-    """
-}
-
-test "a call is held while its own car is full, though another has room" {
-  mews = """
-    building mews
-    fault overfill
-    top 4
-    height 3
-    speed 1
-    acceleration 0.5
-    doors 2
-    rush 4
-    car 4 1 1,0
-    car 1 0 4,0,2-3,3
-    0 0 4
-    0 1 0
-    1 2 0
-    2 0 1
-
-    """
-
-  io.save("mews.txt", mews)
-  expect liftdiff("replay mews.txt") == 1
-  expect Stdout.out == """
-    mews.txt: they disagree at 0:01.0, on call 3 of 4
-
-    Building: mews, floors 0 to 4
-      car A holds 4, starts at floor 1 and serves 0-1
-      car B holds 1, starts at floor 0 and serves 0,2-4
-    Fault in the old dispatcher: overfill (a full car is thought to have one more seat)
-
-    Passengers:
-      who  calls at  floors  old wait  new wait
-      Ann    0:00.0  0 to 4     0.0 s     0.0 s
-      Bo     0:00.0  1 to 0     0.0 s     0.0 s
-      Cy     0:01.0  2 to 0    25.0 s    25.0 s
-      Di     0:02.0  0 to 1     5.2 s    14.1 s
-
-    At first, both runs are the same:
-      0:00.0  car B is sent for Ann
-      0:00.0  car A is sent for Bo
-      0:00.0  Bo gets on car A at floor 1
-      0:00.0  Ann gets on car B at floor 0
-
-    At 0:01.0 they disagree about Cy, who is going from floor 2 to floor 0:
-      car  where                load    stops  old cost  new cost
-      A    floor 1, going down  1 of 4  0             -         -
-      B    floor 0, going up    1 of 1  4            37         -  <- old
-      The old one sends car B, and the new one holds the call.
-      Only the old one thinks that car B can take the call.
-
-    From then on:
-              with the old dispatcher        with the new dispatcher
-      0:01.0  car B is sent for Cy           Cy's call is held
-      0:02.0  car A is sent for Di
-      0:07.0  Bo gets off car A at floor 0   Bo gets off car A at floor 0
-      0:07.1                                 Cy's call is held
-      0:07.2  Di gets on car A at floor 0
-      0:14.2  Di gets off car A at floor 1
-      0:16.0  Ann gets off car B at floor 4  Ann gets off car B at floor 4
-      0:16.1                                 car B is sent for Cy
-      0:16.1                                 car A is sent for Di
-      0:16.1                                 Di gets on car A at floor 0
-      0:23.1                                 Di gets off car A at floor 1
-      0:26.0  Cy gets on car B at floor 2    Cy gets on car B at floor 2
-      0:36.0  Cy gets off car B at floor 0   Cy gets off car B at floor 0
-
-    """
-}
-
 test "a shrunken case keeps its building, and replays with no other file" {
   loft = """
     building loft
@@ -292,64 +173,15 @@ test "a shrunken case keeps its building, and replays with no other file" {
 
     """
 
+  story = whole_story("shrunken_loft")
   io.save("loft.txt", loft)
   expect liftdiff("shrink loft.txt --save small.txt") == 1
-  expect Stdout.out == """
-    loft.txt: they disagree at 0:05.0, on call 1 of 3
-    Shrunk to 1 passenger.
-
-    Building: loft, floors 0 to 3
-      car A holds 4, starts at floor 2 and serves 0-2
-      car B holds 2, starts at floor 2 and serves 2-3
-    Fault in the old dispatcher: zone-blind (a car is thought to serve any destination)
-
-    Passengers:
-      who  calls at  floors  old wait  new wait
-      Ann    0:00.0  2 to 3     0.0 s     0.0 s
-
-    At 0:00.0 they disagree about Ann, who is going from floor 2 to floor 3:
-      car  where          load    stops  old cost  new cost
-      A    floor 2, idle  0 of 4  -            20         -  <- old
-      B    floor 2, idle  0 of 2  -            20        20  <- new
-      The old one sends car A, and the new one sends car B.
-      Only the old one thinks that car A can take the call.
-
-    From then on:
-              with the old dispatcher        with the new dispatcher
-      0:00.0  car A is sent for Ann          car B is sent for Ann
-      0:00.0  Ann gets on car A at floor 2   Ann gets on car B at floor 2
-      0:07.0  Ann gets off car A at floor 3  Ann gets off car B at floor 3
-
-    """
+  expect Stdout.out
+    == "loft.txt: they disagree at 0:05.0, on call 1 of 3\nShrunk to 1 passenger.\n\n{story}"
 
   io.remove("loft.txt")
   expect liftdiff("replay small.txt") == 1
-  expect Stdout.out == """
-    small.txt: they disagree at 0:00.0, on call 1 of 1
-
-    Building: loft, floors 0 to 3
-      car A holds 4, starts at floor 2 and serves 0-2
-      car B holds 2, starts at floor 2 and serves 2-3
-    Fault in the old dispatcher: zone-blind (a car is thought to serve any destination)
-
-    Passengers:
-      who  calls at  floors  old wait  new wait
-      Ann    0:00.0  2 to 3     0.0 s     0.0 s
-
-    At 0:00.0 they disagree about Ann, who is going from floor 2 to floor 3:
-      car  where          load    stops  old cost  new cost
-      A    floor 2, idle  0 of 4  -            20         -  <- old
-      B    floor 2, idle  0 of 2  -            20        20  <- new
-      The old one sends car A, and the new one sends car B.
-      Only the old one thinks that car A can take the call.
-
-    From then on:
-              with the old dispatcher        with the new dispatcher
-      0:00.0  car A is sent for Ann          car B is sent for Ann
-      0:00.0  Ann gets on car A at floor 2   Ann gets on car B at floor 2
-      0:07.0  Ann gets off car A at floor 3  Ann gets off car B at floor 3
-
-    """
+  expect Stdout.out == "small.txt: they disagree at 0:00.0, on call 1 of 1\n\n{story}"
 }
 
 test "a passenger whom no car serves is refused by line number" {
@@ -467,129 +299,6 @@ test "a building file can't take a car out of service" {
   expect has_logged("b.txt: a building file can't have an `out-of-service` line")
 }
 
-test "a story says which car is out of service, and on which floor it stands" {
-  lines = """
-    building annex
-    out-of-service A
-    top 9
-    height 3.5
-    speed 2.5
-    acceleration 1
-    doors 3
-    rush 24
-    car 8 3 0-5
-    car 8 0 0-5
-    car 12 9 0,6-9
-    fault zone-blind
-    0 0 7
-    1 3 0
-
-    """
-
-  io.save("annex.txt", lines)
-  expect liftdiff("replay annex.txt") == 1
-  expect Stdout.out == """
-    annex.txt: they disagree at 0:00.0, on call 1 of 2
-
-    Building: annex, floors 0 to 9
-      car A holds 8, starts at floor 3 and serves 0-5
-      car B holds 8, starts at floor 0 and serves 0-5
-      car C holds 12, starts at floor 9 and serves 0,6-9
-    Out of service: A
-    Fault in the old dispatcher: zone-blind (a car is thought to serve any destination)
-
-    Passengers:
-      who  calls at  floors  old wait  new wait
-      Ann    0:00.0  0 to 7     0.0 s    15.2 s
-      Bo     0:01.0  3 to 0    25.4 s     6.8 s
-
-    At 0:00.0 they disagree about Ann, who is going from floor 0 to floor 7:
-      car  where                    load     stops  old cost  new cost
-      A    floor 3, out of service  0 of 8   -             -         -
-      B    floor 0, idle            0 of 8   -            20         -  <- old
-      C    floor 9, idle            0 of 12  -            38        38  <- new
-      The old one sends car B, and the new one sends car C.
-      Only the old one thinks that car B can take the call.
-
-    From then on:
-              with the old dispatcher        with the new dispatcher
-      0:00.0  car B is sent for Ann          car C is sent for Ann
-      0:00.0  Ann gets on car B at floor 0
-      0:01.0  car B is sent for Bo           car B is sent for Bo
-      0:07.8                                 Bo gets on car B at floor 3
-      0:15.2                                 Ann gets on car C at floor 0
-      0:15.3  Ann gets off car B at floor 7
-      0:17.5                                 Bo gets off car B at floor 0
-      0:26.4  Bo gets on car B at floor 3
-      0:30.5                                 Ann gets off car C at floor 7
-      0:36.1  Bo gets off car B at floor 0
-
-    """
-}
-
-test "a call is held, or a full car overfilled, while a car that's out stands empty" {
-  lines = """
-    building flats
-    fault overfill
-    out-of-service A
-    0 0 1
-    0 0 1
-    0 0 1
-    0 0 1
-    0 0 1
-
-    """
-
-  io.save("flats.txt", lines)
-  expect liftdiff("replay flats.txt") == 1
-  expect Stdout.out == """
-    flats.txt: they disagree at 0:00.0, on call 5 of 5
-
-    Building: flats, floors 0 to 5, 2 cars for 4 people each, all starting at floor 0
-    Out of service: A
-    Fault in the old dispatcher: overfill (a full car is thought to have one more seat)
-
-    Passengers:
-      who  calls at  floors  old wait  new wait
-      Ann    0:00.0  0 to 1     0.0 s     0.0 s
-      Bo     0:00.0  0 to 1     0.0 s     0.0 s
-      Cy     0:00.0  0 to 1     0.0 s     0.0 s
-      Di     0:00.0  0 to 1     0.0 s     0.0 s
-      Ed     0:00.0  0 to 1     0.0 s    17.1 s
-
-    At first, both runs are the same:
-      0:00.0  car B is sent for Ann
-      0:00.0  car B is sent for Bo
-      0:00.0  car B is sent for Cy
-      0:00.0  car B is sent for Di
-
-    At 0:00.0 they disagree about Ed, who is going from floor 0 to floor 1:
-      car  where                    load    stops  old cost  new cost
-      A    floor 0, out of service  0 of 4  -             -         -
-      B    floor 0, going up        4 of 4  0, 1         10         -  <- old
-      The old one sends car B, and the new one holds the call.
-      Only the old one thinks that car B can take the call.
-
-    From then on:
-              with the old dispatcher        with the new dispatcher
-      0:00.0  car B is sent for Ed           Ed's call is held
-      0:00.0  Ann gets on car B at floor 0   Ann gets on car B at floor 0
-      0:00.0  Bo gets on car B at floor 0    Bo gets on car B at floor 0
-      0:00.0  Cy gets on car B at floor 0    Cy gets on car B at floor 0
-      0:00.0  Di gets on car B at floor 0    Di gets on car B at floor 0
-      0:00.0  Ed gets on car B at floor 0
-      0:08.5  Ann gets off car B at floor 1  Ann gets off car B at floor 1
-      0:08.5  Bo gets off car B at floor 1   Bo gets off car B at floor 1
-      0:08.5  Cy gets off car B at floor 1   Cy gets off car B at floor 1
-      0:08.5  Di gets off car B at floor 1   Di gets off car B at floor 1
-      0:08.5  Ed gets off car B at floor 1
-      0:08.6                                 car B is sent for Ed
-      0:17.1                                 Ed gets on car B at floor 0
-      0:25.6                                 Ed gets off car B at floor 1
-
-    """
-}
-
 test "compare takes a car out of service" {
   expect liftdiff("compare --out-of-service B") == 0
   expect Stdout.out == """
@@ -599,32 +308,7 @@ test "compare takes a car out of service" {
 }
 
 test "the cars that compare takes out are still out when its case is shrunk, saved and replayed" {
-  story = """
-    Building: office, floors 0 to 11, 4 cars for 8 people each, all starting at floor 0
-    Out of service: A, D
-    Fault in the old dispatcher: last-tie (an exact tie goes to the last car)
-
-    Passengers:
-      who  calls at  floors  old wait  new wait
-      Ann    0:00.0  0 to 1     0.0 s     0.0 s
-
-    At 0:00.0 they disagree about Ann, who is going from floor 0 to floor 1:
-      car  where                    load    stops  old cost  new cost
-      A    floor 0, out of service  0 of 8  -             -         -
-      B    floor 0, idle            0 of 8  -            20        20  <- new
-      C    floor 0, idle            0 of 8  -            20        20  <- old
-      D    floor 0, out of service  0 of 8  -             -         -
-      The old one sends car C, and the new one sends car B.
-      Both find that these two cars cost the same, but they break the tie differently.
-
-    From then on:
-              with the old dispatcher        with the new dispatcher
-      0:00.0  car C is sent for Ann          car B is sent for Ann
-      0:00.0  Ann gets on car C at floor 0   Ann gets on car B at floor 0
-      0:06.8  Ann gets off car C at floor 1  Ann gets off car B at floor 1
-
-    """
-
+  story = whole_story("tie_with_cars_out")
   expect liftdiff("compare --out-of-service D,A --fault last-tie --save case.txt") == 1
   expect Stdout.out
     == "office, morning, seed 1: they disagree at 0:05.0, on call 1 of 200\n"
@@ -813,32 +497,7 @@ test "an outage that loses no trip shows in the counts, with no warning" {
 test "a comment ends at a lone carriage return" {
   io.save("cr.txt", "building office # x\rfault last-tie\r0 0 1\r")
   expect liftdiff("replay cr.txt") == 1
-  expect Stdout.out == """
-    cr.txt: they disagree at 0:00.0, on call 1 of 1
-
-    Building: office, floors 0 to 11, 4 cars for 8 people each, all starting at floor 0
-    Fault in the old dispatcher: last-tie (an exact tie goes to the last car)
-
-    Passengers:
-      who  calls at  floors  old wait  new wait
-      Ann    0:00.0  0 to 1     0.0 s     0.0 s
-
-    At 0:00.0 they disagree about Ann, who is going from floor 0 to floor 1:
-      car  where          load    stops  old cost  new cost
-      A    floor 0, idle  0 of 8  -            20        20  <- new
-      B    floor 0, idle  0 of 8  -            20        20
-      C    floor 0, idle  0 of 8  -            20        20
-      D    floor 0, idle  0 of 8  -            20        20  <- old
-      The old one sends car D, and the new one sends car A.
-      Both find that these two cars cost the same, but they break the tie differently.
-
-    From then on:
-              with the old dispatcher        with the new dispatcher
-      0:00.0  car D is sent for Ann          car A is sent for Ann
-      0:00.0  Ann gets on car D at floor 0   Ann gets on car A at floor 0
-      0:06.8  Ann gets off car D at floor 1  Ann gets off car A at floor 1
-
-    """
+  expect Stdout.out == "cr.txt: they disagree at 0:00.0, on call 1 of 1\n\n" + whole_story("tie")
 }
 
 test "a lone carriage return counts toward line numbers" {

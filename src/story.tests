@@ -1,6 +1,10 @@
+import io
 import ./building { Floor, Site }
-import ./helpers { passengers_of }
+import ./helpers { annex_lines, passengers_of, whole_story }
+import ./main { liftdiff }
 import ./old_simulator { Fault }
+
+with main
 
 fn story_of(fault: Fault, trips: [(Size, Floor, Floor)]) -> Text {
   scenario = Scenario { building: Site.flats.building(), fault, passengers: passengers_of(trips) }
@@ -56,6 +60,77 @@ test "a car that the old one overprices isn't given as the only reason that it w
   expect story.contains("The old one sends car A, and the new one sends car B.")
   expect story.contains("The old one prices car A at 20, and the new one at 15.")
   expect story.contains("The old one prices car B at 20, and the new one at 10.")
+}
+
+test "a story lists the cars, and a zone-blind car makes the trip" {
+  io.save("annex.txt", annex_lines + "fault zone-blind\n0 0 7\n4 8 0\n")
+  expect liftdiff("replay annex.txt") == 1
+  expect Stdout.out.contains("car A holds 8, starts at floor 0 and serves 0-5\n")
+  expect Stdout.out.contains("Ann gets off car A at floor 7")
+  expect Stdout.out
+    == "annex.txt: they disagree at 0:00.0, on call 1 of 2\n\n" + whole_story("zone_blind")
+}
+
+test "a call is held while its own car is full, though another has room" {
+  mews = """
+    building mews
+    fault overfill
+    top 4
+    height 3
+    speed 1
+    acceleration 0.5
+    doors 2
+    rush 4
+    car 4 1 1,0
+    car 1 0 4,0,2-3,3
+    0 0 4
+    0 1 0
+    1 2 0
+    2 0 1
+
+    """
+
+  io.save("mews.txt", mews)
+  expect liftdiff("replay mews.txt") == 1
+  expect Stdout.out.contains("The old one sends car B, and the new one holds the call.")
+  expect Stdout.out
+    == "mews.txt: they disagree at 0:01.0, on call 3 of 4\n\n" + whole_story("own_car_full")
+}
+
+test "a story says which car is out of service, and on which floor it stands" {
+  lines = """
+    building annex
+    out-of-service A
+    top 9
+    height 3.5
+    speed 2.5
+    acceleration 1
+    doors 3
+    rush 24
+    car 8 3 0-5
+    car 8 0 0-5
+    car 12 9 0,6-9
+    fault zone-blind
+    0 0 7
+    1 3 0
+
+    """
+
+  io.save("annex.txt", lines)
+  expect liftdiff("replay annex.txt") == 1
+  expect Stdout.out.contains("Out of service: A\n")
+  expect Stdout.out.contains("A    floor 3, out of service")
+  expect Stdout.out
+    == "annex.txt: they disagree at 0:00.0, on call 1 of 2\n\n" + whole_story("car_out_upstairs")
+}
+
+test "a call is held, or a full car overfilled, while a car that's out stands empty" {
+  io.save("flats.txt", "building flats\nfault overfill\nout-of-service A\n" + "0 0 1\n".repeat(5))
+  expect liftdiff("replay flats.txt") == 1
+  expect Stdout.out.contains("A    floor 0, out of service  0 of 4")
+  expect Stdout.out.contains("The old one sends car B, and the new one holds the call.")
+  expect Stdout.out
+    == "flats.txt: they disagree at 0:00.0, on call 5 of 5\n\n" + whole_story("last_car_full")
 }
 
 fn reason_for(old_costs: [Int?], old_car: Size?, new_costs: [Int?], new_car: Size?) -> Text {
