@@ -1,4 +1,8 @@
-import ./helpers { World, annex, annex_lines, describable, passengers_of }
+import io
+import ./helpers { World, annex, annex_lines, describable, passengers_of, whole_story }
+import ./main { has_logged, liftdiff }
+
+with main
 
 test "what's saved reads back the same" (world: World, fault: Fault?) {
   scenario = Scenario { building: Site.office.building(), fault, passengers: world.passengers() }
@@ -158,4 +162,22 @@ test "any mix of line endings gives the same case and line numbers" (endings: Li
   expect parse(mixed) == parse(plain)
   expect refusal(mixed + "5 3 3") == (17, :going_nowhere)
   expect refusal(with_endings(["", "# nothing", "", ""], endings)) == (5, :no_building)
+}
+
+test "a comment ends at a lone carriage return" {
+  io.save("cr.txt", "building office # x\rfault last-tie\r0 0 1\r")
+  expect liftdiff("replay cr.txt") == 1
+  expect Stdout.out == "cr.txt: they disagree at 0:00.0, on call 1 of 1\n\n" + whole_story("tie")
+}
+
+test "a lone carriage return counts toward line numbers" {
+  io.save("mixed.txt", "building flats\r\n# recorded\r0 0 1\n\r1 2 0\r\n2 3 3\r")
+  expect liftdiff("replay mixed.txt") == 2 and Stdout.out == ""
+  expect has_logged("mixed.txt, line 6: the two floors are the same")
+}
+
+test "a building file's lines may end in carriage returns" {
+  io.save("annex.txt", annex_lines.replace("\n", " # checked\r"))
+  expect liftdiff("compare --building-file annex.txt --passengers 1") == 0
+  expect Stdout.out.starts_with("annex, morning, seed 1: they agree on 1 call")
 }

@@ -1,6 +1,10 @@
+import io
 import ./building { CarPlan, Site }
 import ./helpers { World, annex, passengers_of }
+import ./main { liftdiff }
 import ./simulator
+
+with main
 
 test "ties, full cars and held calls are counted" {
   // Three cars take two each. The first, third and last callers choose among idle cars. All but the
@@ -27,6 +31,52 @@ test "a car that's out of service is neither tied nor full" {
   passengers = passengers_of([(0, 0, 1)])
   expect agreement(building, passengers, simulator.run(building, passengers))
     .starts_with("they agree on 1 call (0 tied, 0 with a car full, 0 held)")
+}
+
+test "with one car left, a call that finds it full is counted, and so are those behind" {
+  expect liftdiff("compare --building flats --out-of-service A") == 0
+  expect Stdout.out == """
+    flats, morning, seed 1: they agree on 200 calls (0 tied, 143 with a car full, 192 held); longest wait 578.6 s
+
+    """
+
+  io.save("eight.txt", "building flats\nout-of-service A\n" + "0 0 3\n".repeat(8))
+  expect liftdiff("replay eight.txt") == 0
+  expect Stdout.out == """
+    eight.txt: they agree on 8 calls (0 tied, 1 with a car full, 4 held); longest wait 28.3 s
+
+    """
+}
+
+test "they agree in a building whose cars differ" {
+  clinic = """
+    building clinic-2
+    car 3 0 0-4
+    car 3 4 0-4   # parked at the top of the wards
+    car 1 6 6,0,5-6
+    rush 6
+    doors 4.5
+    acceleration 0.6
+    speed 1.75
+    height 3.25
+    top 6
+    0 2 0
+    0 6 0
+    1 0 5
+    2 0 3
+    2 0 3
+    3 0 1
+    3 4 0
+    90 5 6
+
+    """
+
+  io.save("clinic.txt", clinic)
+  expect liftdiff("replay clinic.txt") == 0
+  expect Stdout.out == """
+    clinic.txt: they agree on 8 calls (1 tied, 2 with a car full, 5 held); longest wait 17.7 s
+
+    """
 }
 
 // A plain model of one call, which keeps its own count of the seats that are taken. Returns whether
