@@ -4,6 +4,8 @@ import ./main { has_logged, liftdiff }
 
 with main
 
+// Saved cases
+
 test "what's saved reads back the same" (world: World, fault: Fault?) {
   scenario = Scenario { building: Site.office.building(), fault, passengers: world.passengers() }
   expect parse(format(scenario)) == scenario
@@ -24,12 +26,6 @@ test "a case is written with a line for each passenger" {
   }) == "building flats\nfault last-tie\n# second, from floor, to floor\n3 0 5\n"
 }
 
-test "a file written by hand may have comments, loose spacing and calls out of order" {
-  scenario = parse("\u{feff}# Monday\r\n\r\nbuilding  flats\r\n9 5 0 # late\n 2\t3 1\n2 0 1")
-  expect scenario.fault is none
-  expect scenario.passengers == passengers_of([(2, 3, 1), (2, 0, 1), (9, 5, 0)])
-}
-
 test "a case in a described building is written with the whole description" {
   expect format(Scenario {
     building: annex(),
@@ -44,12 +40,6 @@ test "a described building reads back the same" (world: World, fault: Fault?) {
   expect parse(format(scenario)) == scenario
 }
 
-test "a fault may come before a description, or in the middle of it" {
-  next = each("building", "top", "car 12")
-  expect parse(annex_lines.replace(next, "fault overfill # for now\n\n{next}"))
-    == Scenario { building: annex(), fault: :overfill, passengers: [] }
-}
-
 test "the cars that are out are written in order, between the building and the fault" {
   building = outage.take_out(Site.office.building(), "D,A")
   expect format(Scenario { building, fault: :last_tie, passengers: [] })
@@ -62,6 +52,20 @@ test "any cars that are out read back the same" (world: World, out: u8, fault: F
   expect parse(format(scenario)) == scenario
 }
 
+// Files written by hand
+
+test "a file written by hand may have comments, loose spacing and calls out of order" {
+  scenario = parse("\u{feff}# Monday\r\n\r\nbuilding  flats\r\n9 5 0 # late\n 2\t3 1\n2 0 1")
+  expect scenario.fault is none
+  expect scenario.passengers == passengers_of([(2, 3, 1), (2, 0, 1), (9, 5, 0)])
+}
+
+test "a fault may come before a description, or in the middle of it" {
+  next = each("building", "top", "car 12")
+  expect parse(annex_lines.replace(next, "fault overfill # for now\n\n{next}"))
+    == Scenario { building: annex(), fault: :overfill, passengers: [] }
+}
+
 test "an out-of-service line may come anywhere" {
   var lines = "{annex_lines}0 0 7\n4 8 0".lines().map(line => "{line}")
   lines.insert(each(0..=11), "out-of-service A  # new ropes")
@@ -70,6 +74,8 @@ test "an out-of-service line may come anywhere" {
   expect parse(lines.join("\n"))
     == Scenario { building, fault: none, passengers: passengers_of([(0, 0, 7), (4, 8, 0)]) }
 }
+
+// Refusals
 
 fn outage_refusal(text: Str) -> (Int, BadList)? {
   _ = parse(text) catch BadOutage(e) { return (e.line, e.list) }
@@ -135,6 +141,8 @@ test refusal {
   "building flats\nout-of-service A,B\n0 0 1" => (3, :stranded)
   "{annex_lines}9 0 5\n5 0 7\nout-of-service B" => (11, :stranded)
 }
+
+// Line endings
 
 table Ending | characters: Str {
   lf         | "\n"

@@ -6,6 +6,10 @@ import ./stand_ins { Fickle, Stalling }
 
 with main
 
+const recorded = "building flats\nfault load-blind\n10 0 4\n10 0 5\n90 3 0\n"
+
+// Runs that agree
+
 test "with no fault, each run gets a line that says they agree" {
   expect liftdiff("compare --runs 2") == 0
   expect Stdout.out == """
@@ -20,6 +24,14 @@ test "no passengers is no disagreement" {
   expect Stdout.out == "office, morning, seed 1: there are no passengers\n"
 }
 
+test "a case agrees once its fault is taken out" {
+  io.save("case", recorded.replace("fault", "# fault"))
+  expect liftdiff("{each("replay", "shrink")} case") == 0
+  expect Stdout.out.starts_with("case: they agree on 3 calls")
+}
+
+// Shrinking and replaying
+
 test "the runs stop at the first disagreement, which is shrunk, told and saved" {
   expect liftdiff("compare --fault deaf-top --passengers 50 --runs 9 --save case") == 1
   expect Stdout.out.contains("seed 3: they disagree at 0:11.0, on call 4 of 50\nShrunk to 1 ")
@@ -28,44 +40,11 @@ test "the runs stop at the first disagreement, which is shrunk, told and saved" 
     == "building office\nfault deaf-top\n# second, from floor, to floor\n0 11 0\n"
 }
 
-test "nothing is saved when they agree" {
-  expect liftdiff("compare --passengers 5 --save case") == 0 and not io.exists("case")
-}
-
-test "a case that can't be saved is an error" {
-  expect liftdiff("compare --passengers 5 --fault last-tie --save missing/case") == 2
-  expect has_logged("can't save missing/case: no such file or folder")
-}
-
-test "a motion model that breaks a limit stops the comparison" {
-  MotionModel.step.answer_next(Motion { height: 251, speed: 251 })
-  expect liftdiff("compare --passengers 1") == 3
-  expect has_logged("office, morning, seed 1: at 0:08.0, car A broke the speed limit")
-}
-
-test "an old simulator's car that breaks a limit stops the comparison" {
-  step = Step { tick: 95, car: 2, height: -1, speed: -1 }
-  OldSimulator.run.answer_next(:watch(glue.Paused.made_up(), [step]))
-  expect liftdiff("compare --passengers 1") == 3 and Stdout.out == ""
-  expect has_logged("seed 1: in the old simulator, at 0:09.5, car C left its shaft")
-}
-
-test "an old simulator that loses its passengers isn't said to agree" {
-  OldSimulator.run.answer_next(:ok([]))
-  expect liftdiff("compare --passengers 1") == 3
-  expect has_logged("the simulators differ at event 1, but not over an assignment")
-}
-
-test "a disagreement that doesn't repeat isn't told or saved" {
-  io.save("case", "building flats\nfault last-tie\n0 0 1\n")
-
-  // With one faulty run the shrinker never sees it, and with two the last replay doesn't.
-  with OldSimulator = Fickle { quirk: :wears_off(each(1, 2)) } {
-    expect liftdiff("shrink case --save small") == 3
-  }
-
-  expect has_logged("case, shrinking: the disagreement didn't come back")
-  expect not io.exists("small") and not Stdout.out.contains("Shrunk")
+test "replay leaves a case as it is, and shrink cuts it down" {
+  io.save("case", recorded)
+  expect liftdiff("replay case") == 1 and Stdout.out.contains("Cy gets off")
+  expect liftdiff("shrink case --save small") == 1 and not Stdout.out.contains("Cy")
+  expect io.read_text("small").ends_with("floor\n0 0 1\n0 0 2\n")
 }
 
 test "a saved case replays as the same story" {
@@ -74,40 +53,6 @@ test "a saved case replays as the same story" {
   story = "{told}"
   expect liftdiff("replay case") == 1
   expect Stdout.out == "case: they disagree at 0:00.0, on call 5 of 5\n\n{story}"
-}
-
-const recorded = "building flats\nfault load-blind\n10 0 4\n10 0 5\n90 3 0\n"
-
-test "replay leaves a case as it is, and shrink cuts it down" {
-  io.save("case", recorded)
-  expect liftdiff("replay case") == 1 and Stdout.out.contains("Cy gets off")
-  expect liftdiff("shrink case --save small") == 1 and not Stdout.out.contains("Cy")
-  expect io.read_text("small").ends_with("floor\n0 0 1\n0 0 2\n")
-}
-
-test "a case agrees once its fault is taken out" {
-  io.save("case", recorded.replace("fault", "# fault"))
-  expect liftdiff("{each("replay", "shrink")} case") == 0
-  expect Stdout.out.starts_with("case: they agree on 3 calls")
-}
-
-test "shrink won't overwrite its input" {
-  io.save("case", recorded)
-  expect liftdiff("shrink case --save ./case") == 2 and io.read_text("case") == recorded
-}
-
-test "a story that can't be written is an error" {
-  io.save("case", recorded)
-  Stdout.lost = true
-  expect liftdiff("replay case") == 2 and has_logged("can't write the output")
-}
-
-test "an old simulator whose car stalls is stopped" {
-  with OldSimulator = Stalling { served: 0, stall: :parked } {
-    expect liftdiff("compare --passengers 1") == 3
-  }
-
-  expect has_logged("seed 1: in the old simulator, at 20:34.8, the cars have stalled")
 }
 
 test "a shrunken case keeps its building, and replays with no other file" {
@@ -145,4 +90,67 @@ test "a case that's found in a building file replays without it" {
   expect Stdout.out.starts_with("annex, morning, seed 1: they disagree")
   io.remove("annex.txt")
   expect liftdiff("replay case") == 1 and Stdout.out.contains("and serves 0,6-9\n")
+}
+
+// Saving a case, and writing the output
+
+test "nothing is saved when they agree" {
+  expect liftdiff("compare --passengers 5 --save case") == 0 and not io.exists("case")
+}
+
+test "shrink won't overwrite its input" {
+  io.save("case", recorded)
+  expect liftdiff("shrink case --save ./case") == 2 and io.read_text("case") == recorded
+}
+
+test "a case that can't be saved is an error" {
+  expect liftdiff("compare --passengers 5 --fault last-tie --save missing/case") == 2
+  expect has_logged("can't save missing/case: no such file or folder")
+}
+
+test "a story that can't be written is an error" {
+  io.save("case", recorded)
+  Stdout.lost = true
+  expect liftdiff("replay case") == 2 and has_logged("can't write the output")
+}
+
+// Runs that are stopped
+
+test "a motion model that breaks a limit stops the comparison" {
+  MotionModel.step.answer_next(Motion { height: 251, speed: 251 })
+  expect liftdiff("compare --passengers 1") == 3
+  expect has_logged("office, morning, seed 1: at 0:08.0, car A broke the speed limit")
+}
+
+test "an old simulator's car that breaks a limit stops the comparison" {
+  step = Step { tick: 95, car: 2, height: -1, speed: -1 }
+  OldSimulator.run.answer_next(:watch(glue.Paused.made_up(), [step]))
+  expect liftdiff("compare --passengers 1") == 3 and Stdout.out == ""
+  expect has_logged("seed 1: in the old simulator, at 0:09.5, car C left its shaft")
+}
+
+test "an old simulator whose car stalls is stopped" {
+  with OldSimulator = Stalling { served: 0, stall: :parked } {
+    expect liftdiff("compare --passengers 1") == 3
+  }
+
+  expect has_logged("seed 1: in the old simulator, at 20:34.8, the cars have stalled")
+}
+
+test "an old simulator that loses its passengers isn't said to agree" {
+  OldSimulator.run.answer_next(:ok([]))
+  expect liftdiff("compare --passengers 1") == 3
+  expect has_logged("the simulators differ at event 1, but not over an assignment")
+}
+
+test "a disagreement that doesn't repeat isn't told or saved" {
+  io.save("case", "building flats\nfault last-tie\n0 0 1\n")
+
+  // With one faulty run the shrinker never sees it, and with two the last replay doesn't.
+  with OldSimulator = Fickle { quirk: :wears_off(each(1, 2)) } {
+    expect liftdiff("shrink case --save small") == 3
+  }
+
+  expect has_logged("case, shrinking: the disagreement didn't come back")
+  expect not io.exists("small") and not Stdout.out.contains("Shrunk")
 }
