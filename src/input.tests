@@ -19,6 +19,12 @@ test "a passenger whom no car serves is refused by line number" {
   expect has_logged("across.txt, line 11: no car serves both floors")
 }
 
+test "of two mistakes, a passenger's is named before an earlier one in the list of cars" {
+  io.save("two.txt", "building flats\nout-of-service C\n0 0 1\n1 0 6\n")
+  expect liftdiff("replay two.txt") == 2 and Stdout.out == ""
+  expect has_logged("two.txt, line 4: the building has no such floor")
+}
+
 // Building files
 
 test "a description of the hospital gets the hospital's passengers, under its own name" {
@@ -62,6 +68,12 @@ test "a building file that lacks a line is refused, and the line is named" {
   io.save("annex.txt", annex_lines.replace("doors 3.0\n", ""))
   expect liftdiff("compare --building-file annex.txt") == 2 and Stdout.out == ""
   expect has_logged("annex.txt, line 9: the description ends with no line for `doors`")
+}
+
+test "a car above the top floor is refused by its own line, though `top` comes later" {
+  io.save("late.txt", annex_lines.replace("top 9\n", "") + "top 8\n")
+  expect liftdiff("compare --building-file late.txt") == 2 and Stdout.out == ""
+  expect has_logged("late.txt, line 8: the car serves a floor above the top one")
 }
 
 test "a building file can't have a fault or passengers" {

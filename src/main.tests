@@ -30,6 +30,13 @@ test "a case agrees once its fault is taken out" {
   expect Stdout.out.starts_with("case: they agree on 3 calls")
 }
 
+test "a fault that changes a cost but not the car is no disagreement" {
+  io.save("mask.txt", "building tower\nfault short-mask\n0 0 20\n0 0 20  # Both send car A.\n")
+  expect liftdiff("replay mask.txt") == 0
+  expect Stdout.out
+    == "mask.txt: they agree on 2 calls (1 tied, 0 with a car full, 0 held); longest wait 0.0 s\n"
+}
+
 // Shrinking and replaying
 
 test "the runs stop at the first disagreement, which is shrunk, told and saved" {

@@ -118,6 +118,18 @@ test "a passenger whose only car is out of service is refused by line number" {
   expect has_logged("annex.txt, line 11: every car that serves both floors is out of service")
 }
 
+test "of several passengers whose car is out, the first in the file is named" {
+  io.save("stranded.txt", annex_lines + "9 0 8\n0 0 3\n5 0 7\nout-of-service B\n")
+  expect liftdiff("shrink stranded.txt") == 2 and Stdout.out == ""
+  expect has_logged("stranded.txt, line 10: every car that serves both floors is out of service")
+}
+
+test "an outage isn't blamed for a trip that never had a car" {
+  io.save("across.txt", "out-of-service B\n{annex_lines}0 3 8\n")
+  expect liftdiff("replay across.txt") == 2 and Stdout.out == ""
+  expect has_logged("across.txt, line 11: no car serves both floors")
+}
+
 test "every car may be out only if there are no passengers" {
   expect liftdiff("compare --building flats --out-of-service A,B") == 2 and Stdout.out == ""
   expect has_logged("--out-of-service leaves no car to take the passengers")
@@ -163,6 +175,19 @@ test "trips can be lost with no floor, and a floor that never had a car isn't co
   expect Stdout.out == """
     Warning: 40 of 90 {trips_are_lost}
     goods, morning, seed 1: they agree on 40 calls (0 tied, 0 with a car full, 0 held); longest wait 35.1 s
+
+    """
+}
+
+test "a floor that still has one of its cars isn't listed" {
+  cars = "car 4 0 0-2\ncar 2 4 2,4\ncar 2 6 4,6\ncar 3 5 5-6\n"
+  io.save("deck.txt", "building deck\ntop 6\n{figures}{cars}")
+  options = "--out-of-service D --out-of-service A --traffic morning --traffic quiet --passengers 0"
+  expect liftdiff("compare --building-file deck.txt {options}") == 0
+  expect Stdout.out == """
+    Warning: 8 of 12 {trips_are_lost}
+    Floors with no car in service: 0-1,5
+    deck, quiet, seed 1: there are no passengers
 
     """
 }

@@ -52,6 +52,22 @@ test "a passenger whom the old dispatcher strands is said to wait forever" {
   expect not story.contains("At first")
 }
 
+test "those behind a call that's never answered wait forever too" {
+  io.save("top.txt", "building hospital\nfault deaf-top\n20 3 0\n0 0 2\n4 7 1\n")
+  expect liftdiff("replay top.txt") == 1
+  expect Stdout.out.contains("Cy     0:20.0  3 to 0   forever")
+  expect Stdout.out
+    == "top.txt: they disagree at 0:04.0, on call 2 of 3\n\n" + whole_story("never_answered")
+}
+
+test "a tie between a busy car and an idle one is given as the reason" {
+  io.save("load.txt", "building flats\n10 0 4\n10 0 5\nfault load-blind\n")
+  expect liftdiff("replay load.txt") == 1
+  expect Stdout.out.contains("they break the tie differently")
+  expect Stdout.out
+    == "load.txt: they disagree at 0:10.0, on call 2 of 2\n\n" + whole_story("tie_on_cost")
+}
+
 test "a car that the old one overprices isn't given as the only reason that it was sent" {
   passengers = passengers_of([(0, 0, 16), (0, 16, 17), (13, 16, 17)])
   scenario = Scenario { building: Site.tower.building(), fault: :short_mask, passengers }
