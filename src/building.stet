@@ -18,6 +18,9 @@ pub data CarPlan {
     and floors.has(start)
     and every i in 1..floors.size { floors[i - 1] < floors[i] }
 
+// Whether the car stops at this floor. Taking it out of service doesn't change what it serves.
+pub fn CarPlan.serves(self, floor: Floor) -> Bool { @floors.has(floor) }
+
 pub const max_cars = 26  // Cars are named by letter.
 
 pub data Building {

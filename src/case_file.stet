@@ -127,7 +127,7 @@ fn Draft.apply_outage(self, whole: Building) -> Building {
 
   // Somebody with no car to take them would wait forever.
   for (number, passenger) in @passengers {
-    if not passenger.trip.is_served_in(building) { fail BadLine { number, problem: :stranded } }
+    if not passenger.trip.can_be_made_in(building) { fail BadLine { number, problem: :stranded } }
   }
 
   building

@@ -117,7 +117,7 @@ pub fn Description.finish(self, end: Int) -> Building {
   }
 
   cars: List<CarPlan> = @cars.map(((_, car)) => car)
-  if not cars.any(car => car.floors.has(0)) { fail BadDescription { line: end, flaw: :no_lobby } }
+  if not cars.any(car => car.serves(0)) { fail BadDescription { line: end, flaw: :no_lobby } }
 
   Building {
     name: @name,

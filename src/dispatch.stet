@@ -20,7 +20,7 @@ pub data Answer {
 pub fn assign(cars: [Status], plans: [CarPlan], trip: Trip) -> Answer {
   require cars.size == plans.size
 
-  // A call is held only when every car that serves it is full.
+  // A call is held only when every car that can make its trip is full.
   claim (result.car is none)
     == every index, car in cars { not is_eligible(car, plans[index], trip) }
   claim if result.car is some(sent) { is_best(cars, plans, trip, sent) }
@@ -57,7 +57,7 @@ pub fn assign(cars: [Status], plans: [CarPlan], trip: Trip) -> Answer {
 }
 
 fn can_take(car: Status, plan: CarPlan, trip: Trip) -> Bool {
-  car.load < plan.seats and trip.is_served_by(plan)
+  car.load < plan.seats and trip.can_be_made_by(plan)
 }
 
 // The car is in service, serves both floors and has a seat. This is kept apart from `can_take`, to

@@ -112,7 +112,7 @@ pub fn World.passengers(self) -> List<Passenger> {
 pub fn World.with_outage(self, out: u8) -> (Building, List<Passenger>) {
   var building = @building()
   for index, edit car in building.cars { car.is_in_service = (out >> index) & 1 == 0 }
-  passengers = @passengers().filter(passenger => passenger.trip.is_served_in(building))
+  passengers = @passengers().filter(passenger => passenger.trip.can_be_made_in(building))
   (building, passengers)
 }
 
@@ -126,7 +126,7 @@ type Stage = calling | waiting_for(car: Size) | riding(car: Size) | delivered
 // Reads a log as a passenger would: everybody is sent one car in service that serves their floors,
 // gets on it and gets off it, in that order and never before they call. No car has more riders than
 // it holds.
-pub fn expect_everybody_served(building: Building, passengers: [Passenger], log: [Event]) {
+pub fn expect_everybody_delivered(building: Building, passengers: [Passenger], log: [Event]) {
   var stages = List.filled(passengers.size, Stage.calling)
   var riders = List.filled(building.cars.size, 0)
   for event in log {

@@ -137,7 +137,7 @@ test "an old simulator's car that breaks a limit stops the comparison" {
 }
 
 test "an old simulator whose car stalls is stopped" {
-  with OldSimulator = Stalling { served: 0, stall: :parked } {
+  with OldSimulator = Stalling { delivers: 0, stall: :parked } {
     expect liftdiff("compare --passengers 1") == 3
   }
 

@@ -1,7 +1,7 @@
 // The old simulator shares no code with the new one but the motion model. These tests compare whole
 // logs, so they cover each car's cost and each door, as well as the assignments.
 import ./building { CarPlan, Floor, Site }
-import ./helpers { World, annex, expect_everybody_served, floors_from, passengers_of }
+import ./helpers { World, annex, expect_everybody_delivered, floors_from, passengers_of }
 import ./motion_model { MotionModel }
 import ./simulator
 import ./stand_ins { Stall, Stalling }
@@ -10,7 +10,7 @@ import ./traffic { Pattern }
 fn expect_both_deliver_alike(building: Building, passengers: [Passenger]) {
   log = simulator.run(building, passengers)
   expect run(building, passengers, none) == log
-  expect_everybody_served(building, passengers, log)
+  expect_everybody_delivered(building, passengers, log)
 }
 
 test "old and new agree in any small building" (world: World) {
@@ -182,10 +182,10 @@ test "neither a long queue nor a long lull is taken for a stall, with any fault"
 
 test "a run is stopped however and whenever its cars stall" (
   world: World,
-  served: u8,
+  delivers: u8,
   stall: Stall,
 ) {
-  with OldSimulator = Stalling { served, stall } {
+  with OldSimulator = Stalling { delivers, stall } {
     expect run(world.building(), world.passengers(), none) fails Stalled { .. }
   }
 }

@@ -40,8 +40,8 @@ pub fn warning(building: Building) -> Text? {
     none => every trip: Trip { not is_lost_trip(building, trip) }
   }
 
-  trips = usual_trips(building)
-  lost = trips.count(trip => not trip.is_served_in(building))
+  trips = served_trips(building)
+  lost = trips.count(trip => not trip.can_be_made_in(building))
   if lost == 0 { return none }
 
   var text = "Warning: {lost.with_commas()} of {trips.size.with_commas()} trips have no car in "
@@ -54,8 +54,7 @@ pub fn warning(building: Building) -> Text? {
   text
 }
 
-// The trips that some car serves when none is out.
-fn usual_trips(building: Building) -> List<Trip> {
+fn served_trips(building: Building) -> List<Trip> {
   claim every trip: Trip {
     if is_lost_trip(building, trip) { result.has(trip) }
   }
@@ -67,9 +66,9 @@ fn usual_trips(building: Building) -> List<Trip> {
         if is_lost_trip(building, trip) and (trip.from, trip.to) < (from, to) { trips.has(trip) }
       }
 
-      if from != to and building.cars.any(car => car.floors.has(from) and car.floors.has(to)) {
-        trips.push(Trip { from, to })
-      }
+      if from == to { continue }
+      trip = Trip { from, to }
+      if trip.is_served_in(building) { trips.push(trip) }
     }
   }
 
@@ -78,8 +77,8 @@ fn usual_trips(building: Building) -> List<Trip> {
 
 fn lost_floors(building: Building) -> List<Floor> {
   List<Floor>.filled_by(building.top_floor + 1, floor => floor).filter(floor => {
-    building.cars.any(car => car.floors.has(floor))
-      and not building.cars.any(car => car.is_in_service and car.floors.has(floor))
+    building.cars.any(car => car.serves(floor))
+      and not building.cars.any(car => car.is_in_service and car.serves(floor))
   })
 }
 

@@ -20,18 +20,23 @@ pub fn Trip.fits(self, building: Building) -> Bool {
   max(@from, @to) <= building.top_floor
 }
 
-// A car that's out of service serves no trip.
-pub fn Trip.is_served_by(self, car: CarPlan) -> Bool {
-  car.is_in_service and car.floors.has(@from) and car.floors.has(@to)
+// Whether the car stops at both floors, in service or not. Nobody changes cars, so one car has to
+// serve the whole trip.
+pub fn Trip.is_served_by(self, car: CarPlan) -> Bool { car.serves(@from) and car.serves(@to) }
+
+pub fn Trip.is_served_in(self, building: Building) -> Bool {
+  building.cars.any(car => @is_served_by(car))
 }
 
-// Nobody changes cars, so one car has to serve the whole trip.
-pub fn Trip.is_served_in(self, building: Building) -> Bool {
+// A trip can only be made by a car that serves it and is in service.
+pub fn Trip.can_be_made_by(self, car: CarPlan) -> Bool { car.is_in_service and @is_served_by(car) }
+
+pub fn Trip.can_be_made_in(self, building: Building) -> Bool {
   claim result == any car in building.cars {
     car.is_in_service and car.floors.has(@from) and car.floors.has(@to)
   }
 
-  building.cars.any(car => @is_served_by(car))
+  building.cars.any(car => @can_be_made_by(car))
 }
 
 pub data Passenger { second: Size, trip: Trip }
@@ -43,12 +48,12 @@ pub fn Passenger.call_tick(self) -> Int {
 }
 
 // Each passenger has a car in service that serves both of their floors.
-pub spec fn are_served(building: Building, passengers: [Passenger]) -> Bool {
-  every passenger in passengers { passenger.trip.is_served_in(building) }
+pub spec fn can_all_travel(building: Building, passengers: [Passenger]) -> Bool {
+  every passenger in passengers { passenger.trip.can_be_made_in(building) }
 }
 
-// Whether a simulator can run these passengers: they're in order of time, and a car serves each.
+// Whether a simulator can run these passengers: they're in order of time, and all can travel.
 pub fn is_runnable(building: Building, passengers: [Passenger]) -> Bool {
-  passengers.all(passenger => passenger.trip.is_served_in(building))
+  passengers.all(passenger => passenger.trip.can_be_made_in(building))
     and passengers.map(passenger => passenger.second).is_sorted()
 }

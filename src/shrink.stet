@@ -1,6 +1,6 @@
 // Cuts a list of passengers down to a small one that still shows a disagreement.
 import ./building { Building }
-import ./passenger { Passenger, are_served }
+import ./passenger { Passenger, can_all_travel }
 import ./simplification
 
 // Returns none if `passengers` themselves don't disagree.
@@ -17,9 +17,9 @@ pub fn shrink<E>(
 
   claim if succeeds and result is none { replay(candidate: passengers) returned false }
 
-  // Shrinking never leaves anybody without a car that serves them.
-  claim if succeeds and result is some(small) and are_served(building, passengers) {
-    are_served(building, small)
+  // Shrinking never leaves anybody without a car to take them.
+  claim if succeeds and result is some(small) and can_all_travel(building, passengers) {
+    can_all_travel(building, small)
   }
 
   if not replay(passengers, disagrees) { return none }

@@ -1,7 +1,7 @@
 // Small edits that make a list of passengers easier to follow. Each lowers some times or floors, or
 // turns a trip upward, so they can't go on forever. Each keeps the passengers in order.
 import ./building { Building, Floor }
-import ./passenger { Passenger, Trip, are_served }
+import ./passenger { Passenger, Trip, can_all_travel }
 
 pub type Simplification =
   | all_earlier(first: Size, seconds: Size)  // this passenger and all the later ones
@@ -41,7 +41,7 @@ pub fn list_for(passengers: [Passenger]) -> List<Simplification> {
 // Returns none if the edit would simplify nothing, as when an earlier one has gone further, or if
 // it would leave somebody going nowhere, or with no car to take them.
 pub fn Simplification.apply(self, building: Building, passengers: [Passenger]) -> List<Passenger>? {
-  claim if result is some(edited) { are_served(building, edited) }
+  claim if result is some(edited) { can_all_travel(building, edited) }
 
   var simpler = List<Passenger>()
   for at, passenger in passengers {
@@ -66,7 +66,7 @@ pub fn Simplification.apply(self, building: Building, passengers: [Passenger]) -
 
     if from == to { return none }
     trip = Trip { from, to }
-    if not trip.is_served_in(building) { return none }
+    if not trip.can_be_made_in(building) { return none }
     simpler.push(Passenger { second, trip })
   }
 

@@ -8,7 +8,7 @@ import ./event { Event, What }
 import ./journey { Journey, continued, journey }
 import ./motion { Hazard }
 import ./motion_model { Motion, MotionModel }
-import ./passenger { Passenger, are_served, is_runnable }
+import ./passenger { Passenger, can_all_travel, is_runnable }
 
 // Why a run was stopped.
 pub type Incident =
@@ -88,7 +88,7 @@ spec fn is_parked_if_out(elevator: Elevator) -> Bool {
 }
 
 // It's a passenger's turn once they've called, and the one before them has been sent a car. If the
-// cars that serve them are all full then, they're held for no longer than one journey takes.
+// cars that can take them are all full then, they're held for no longer than one journey takes.
 spec fn was_sent_in_time(
   building: Building,
   passengers: [Passenger],

@@ -1,5 +1,5 @@
 import ./building { CarPlan, Floor, Site }
-import ./helpers { World, annex, expect_everybody_served, passengers_of }
+import ./helpers { World, annex, expect_everybody_delivered, passengers_of }
 import ./motion_model { Drive }
 
 const one_seat = Building {
@@ -67,7 +67,7 @@ test "a quiet century takes no time to simulate" {
 
 test "everybody arrives, and no car is overloaded" (world: World) {
   (building, passengers) = (world.building(), world.passengers())
-  expect_everybody_served(building, passengers, run(building, passengers))
+  expect_everybody_delivered(building, passengers, run(building, passengers))
 }
 
 type StuckDrive {}
@@ -87,7 +87,7 @@ test "a held call doesn't outlast the car that it's waiting for" with MotionMode
 test "a long queue isn't overdue while it keeps moving" {
   passengers = passengers_of(List.filled(30, (0, 0, 5)))
   log = run(one_seat, passengers)
-  expect_everybody_served(one_seat, passengers, log)
+  expect_everybody_delivered(one_seat, passengers, log)
   expect event.waits(log, passengers)[29] is some(ticks) and ticks > 5 * longest_journey(one_seat)
 }
 

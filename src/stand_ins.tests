@@ -33,8 +33,8 @@ pub Fickle is OldSimulator {
 // What the cars do forever, once they've stopped delivering anybody.
 pub type Stall = parked | rocking | parked_with_clock_stopped
 
-// An old simulator that serves the first few passengers properly, and then stalls.
-pub data Stalling { served: Size, stall: Stall, last_steps: List<Step> = [], batches: Size = 0 }
+// An old simulator that delivers the first few passengers properly, and then stalls.
+pub data Stalling { delivers: Size, stall: Stall, last_steps: List<Step> = [], batches: Size = 0 }
 
 pub Stalling is OldSimulator {
   fn run(
@@ -49,7 +49,7 @@ pub Stalling is OldSimulator {
 
     _ = OldSimulator.run(
       building,
-      passengers.first_items(@served),
+      passengers.first_items(@delivers),
       fault,
       steps => shown.extend(steps),
     )

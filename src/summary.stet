@@ -24,9 +24,9 @@ pub fn agreement(building: Building, passengers: [Passenger], log: [Event]) -> T
     + "longest wait {seconds(longest)}"
 }
 
-// A car that serves the trip has no cost only if it's full.
+// A car that can make the trip has no cost only if it's full.
 fn has_full_car(building: Building, trip: Trip, answer: Answer) -> Bool {
-  any index, car in building.cars { answer.costs[index] is none and trip.is_served_by(car) }
+  any index, car in building.cars { answer.costs[index] is none and trip.can_be_made_by(car) }
 }
 
 fn is_tie(answer: Answer) -> Bool {

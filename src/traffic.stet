@@ -1,9 +1,9 @@
 // Generates passengers. The same building, pattern and seed always give the same ones.
 import random
 import ./building { Building, Floor }
-import ./passenger { Passenger, Trip, are_served }
+import ./passenger { Passenger, Trip, can_all_travel }
 
-// from_lobby and to_lobby are percentages of the trips, and the rest are any that a car serves.
+// from_lobby and to_lobby are percentages of the trips, and the rest are any that can be made.
 // People call in groups of up to `group`, all in one second and from one floor. `load` is the rate
 // of calls, as a percentage of the building's rush hour.
 pub table Pattern | from_lobby: Int | to_lobby: Int | group: Int | load: Int {
@@ -16,10 +16,10 @@ pub table Pattern | from_lobby: Int | to_lobby: Int | group: Int | load: Int {
 
 pub fn generate(building: Building, pattern: Pattern, count: Size, seed: Int) -> List<Passenger> {
   require count == 0 or building.has_car_in_service()
-  claim are_served(building, result)
+  claim can_all_travel(building, result)
 
   routes = List.filled_by(building.top_floor + 1, floor => floors_reached(building, floor))
-  served =
+  origins =
     List<Floor>.filled_by(routes.size, floor => floor).filter(floor => routes[floor].size > 0)
   var rng = random.new(seed), passengers = List<Passenger>(), second = 0
   while passengers.size < count {
@@ -30,7 +30,7 @@ pub fn generate(building: Building, pattern: Pattern, count: Size, seed: Int) ->
     from = match kind {
       :from_lobby => 0
       :to_lobby => choose_floor(routes[0], edit rng)
-      :anywhere => choose_floor(served, edit rng)
+      :anywhere => choose_floor(origins, edit rng)
     }
 
     for _ in 0..min(rng.between(1, pattern.group), count - passengers.size) {
@@ -53,13 +53,13 @@ fn choose_kind(pattern: Pattern, edit rng: random.Rng) -> Kind {
 // Where a car can take somebody from this floor. The list goes up from it, and then on from the
 // lobby. Another order would give each seed different passengers.
 fn floors_reached(building: Building, from: Floor) -> List<Floor> {
-  claim every to in result { to != from and Trip { from, to }.is_served_in(building) }
+  claim every to in result { to != from and Trip { from, to }.can_be_made_in(building) }
 
   var floors = List<Floor>()
   for offset in 1..=building.top_floor {
     to = (from + offset) % (building.top_floor + 1)
     trip = Trip { from, to }
-    if trip.is_served_in(building) { floors.push(to) }
+    if trip.can_be_made_in(building) { floors.push(to) }
   }
 
   floors

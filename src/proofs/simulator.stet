@@ -10,7 +10,7 @@ spec fn is_consistent(simulation: Simulation, passengers: [Passenger]) -> Bool {
   Simulation { building, elevators, next_caller, log, .. } = simulation
   elevators.size == building.cars.size
     and next_caller <= passengers.size
-    and are_served(building, passengers)
+    and can_all_travel(building, passengers)
     and (not simulation.is_holding
       or any elevator in elevators { not elevator.car.bookings.is_empty() })
     and (every index, elevator in elevators {
