@@ -5,6 +5,8 @@ pub const ticks_per_second = 10
 // The old dispatcher has a bit for each floor in a 64-bit word. The lobby is floor 0.
 pub type Floor = Int where 0 <= it < 64
 
+pub fn floors_up_to(top: Floor) -> List<Floor> { List<Floor>.filled_by(top + 1, floor => floor) }
+
 type Positive = Int where 1 <= it <= 10_000
 
 // What a building says about one of its cars.
@@ -85,7 +87,7 @@ pub fn Site.building(self) -> Building {
   claim result.floor_height == @floor_height and result.door_ticks == @door_ticks
   claim result.max_speed == @max_speed and result.acceleration == @acceleration
 
-  floors = List<Floor>.filled_by(@top_floor + 1, floor => floor)
+  floors = floors_up_to(@top_floor)
   Building {
     name: @name,
     top_floor: @top_floor,

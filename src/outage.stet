@@ -1,5 +1,5 @@
 // The list of cars that are out of service, as in `B,D`, and what the building loses by them.
-import ./building { Building, Floor }
+import ./building { Building, Floor, floors_up_to }
 import ./passenger { Trip }
 import ./wording { car_letter, floor_ranges }
 
@@ -76,7 +76,7 @@ fn served_trips(building: Building) -> List<Trip> {
 }
 
 fn lost_floors(building: Building) -> List<Floor> {
-  List<Floor>.filled_by(building.top_floor + 1, floor => floor).filter(floor => {
+  floors_up_to(building.top_floor).filter(floor => {
     building.cars.any(car => car.serves(floor))
       and not building.cars.any(car => car.is_in_service and car.serves(floor))
   })

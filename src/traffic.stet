@@ -1,6 +1,6 @@
 // Generates passengers. The same building, pattern and seed always give the same ones.
 import random
-import ./building { Building, Floor }
+import ./building { Building, Floor, floors_up_to }
 import ./passenger { Passenger, Trip, can_all_travel }
 
 // from_lobby and to_lobby are percentages of the trips, and the rest are any that can be made.
@@ -18,9 +18,9 @@ pub fn generate(building: Building, pattern: Pattern, count: Size, seed: Int) ->
   require count == 0 or building.has_car_in_service()
   claim can_all_travel(building, result)
 
-  routes = List.filled_by(building.top_floor + 1, floor => floors_reached(building, floor))
-  origins =
-    List<Floor>.filled_by(routes.size, floor => floor).filter(floor => routes[floor].size > 0)
+  floors = floors_up_to(building.top_floor)
+  routes = floors.map(floor => floors_reached(building, floor))
+  origins = floors.filter(floor => routes[floor].size > 0)
   var rng = random.new(seed), passengers = List<Passenger>(), second = 0
   while passengers.size < count {
     second += seconds_to_next_group(building, pattern, edit rng)
