@@ -137,9 +137,9 @@ fn parse_passenger(building: Building, words: [Str]) -> Passenger {
   [second_word, from_word, to_word] = words else fail Problem.bad_passenger
   if not words.all(word => word.bytes.all(byte => byte.is_digit())) { fail Problem.bad_passenger }
 
-  second = parse_up_to(second_word, last_second) else fail Problem.bad_second
-  from = parse_up_to(from_word, building.top_floor) else fail Problem.bad_floor
-  to = parse_up_to(to_word, building.top_floor) else fail Problem.bad_floor
+  second = second_word.parse_digits_max(10, last_second) else fail Problem.bad_second
+  from = from_word.parse_digits_max(10, building.top_floor) else fail Problem.bad_floor
+  to = to_word.parse_digits_max(10, building.top_floor) else fail Problem.bad_floor
   if from == to { fail Problem.going_nowhere }
   trip = Trip { from, to }
   if not trip.is_served_in(building) { fail Problem.unserved }
@@ -148,8 +148,3 @@ fn parse_passenger(building: Building, words: [Str]) -> Passenger {
 
 // Ticks are counted in a Size. This leaves them plenty of room, and allows a Unix time.
 const last_second = 1_000_000_000_000_000
-
-fn parse_up_to(digits: Str, limit: Int) -> Int? {
-  number = try digits.to_int()
-  if number <= limit { number } else { none }
-}

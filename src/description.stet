@@ -199,6 +199,6 @@ fn parse_floors(word: Str) -> List<Floor>? {
 fn parse_floor(digits: Str) -> Floor? { Floor.of(try digits.parse_digits(10)) }
 
 fn parse_between(digits: Str, lowest: Int, highest: Int) -> Int? {
-  number = try digits.parse_digits(10)
-  if lowest <= number <= highest { number } else { none }
+  number = try digits.parse_digits_max(10, highest)
+  if number >= lowest { number } else { none }
 }
