@@ -1,29 +1,11 @@
 // A scenario as text, with a line for each passenger so that one is easy to remove by hand.
 import ./building { Building, Site }
-import ./description { BadDescription, Description }
+import ./description { Description }
+import ./mistake { Mistake, Problem }
 import ./old_simulator { Fault }
-import ./outage { BadList }
+import ./outage
 import ./passenger { Passenger, Trip }
 import ./scenario { Scenario }
-
-pub table Problem | message: Str {
-  no_building     | "expected a line such as `building office` first"
-  bad_building    | "there's no such building"
-  bad_fault       | "there's no such fault"
-  repeated        | "only one building and one fault may be given"
-  bad_passenger   | "expected a second, a floor to leave and a floor to reach, as in `12 0 5`"
-  bad_second      | "the second is too large"
-  bad_floor       | "the building has no such floor"
-  going_nowhere   | "the two floors are the same"
-  unserved        | "no car serves both floors"
-  described_late  | "the building has to be described before any passenger"
-  repeated_outage | "only one `out-of-service` line may be given"
-  stranded        | "every car that serves both floors is out of service"
-}
-
-pub data BadLine { number: Int, problem: Problem }
-
-pub data BadOutage { line: Int, list: BadList }
 
 pub fn format(scenario: Scenario) -> Text {
   claim parse(result) == scenario
@@ -44,21 +26,21 @@ pub fn format(scenario: Scenario) -> Text {
   text
 }
 
-// Fails with a BadLine, a BadDescription or a BadOutage.
+// Fails with a Mistake.
 pub fn parse(text: Str) -> Scenario {
   with_line_feeds = text.replace("\r\n", "\n").replace("\r", "\n")
   lines = with_line_feeds.trim_prefix("\u{feff}").lines()
   described_at =
     lines.find_where(line => words_of(line) is [word, ..] and description.is_keyword(word))
   var draft = Draft { described_on: described_at.map(index => index + 1) }
-  for index, line in lines {
-    number = index + 1
-    draft.add(number, words_of(line)) catch Problem(problem) { fail BadLine { number, problem } }
+  for index, content in lines {
+    line = index + 1
+    draft.add(line, words_of(content)) catch Problem(problem) { fail Mistake { line, problem } }
   }
 
   end = lines.size + 1
   draft.end_description(end)
-  whole = draft.building else fail BadLine { number: end, problem: :no_building }
+  whole = draft.building else fail Mistake { line: end, problem: :no_building }
   building = draft.apply_outage(whole)
   Scenario {
     building,
@@ -84,7 +66,7 @@ type Draft {
 fn Draft.add(edit self, line: Int, words: [Str]) {
   match words {
     [] => {}
-    ["building", name] => @name_building(line, name)
+    ["building", name] => @name_building(name)
     ["fault", name] => {
       if @fault is not none { fail Problem.repeated }
       @fault = Fault.all.first_where(fault => fault.spelling() == name) else fail Problem.bad_fault
@@ -105,13 +87,13 @@ fn Draft.add(edit self, line: Int, words: [Str]) {
   }
 }
 
-fn Draft.name_building(edit self, line: Int, name: Str) {
+fn Draft.name_building(edit self, name: Str) {
   if @building is not none or @description is not none { fail Problem.repeated }
   match (Site.from_name(name), @described_on) {
     (some(site), none) => @building = site.building()
-    (none, some(_)) => @description = Description.new(line, name)
+    (none, some(_)) => @description = Description.new(name)
     (none, none) => fail Problem.bad_building
-    (some(_), some(first)) => fail BadDescription { line, flaw: :built_in_name(first) }
+    (some(_), some(first)) => fail Problem.built_in_name(first)
   }
 }
 
@@ -122,12 +104,14 @@ fn Draft.end_description(edit self, line: Int) {
 // This waits for the end of the file, since the line may come before the building or after the
 // passengers.
 fn Draft.apply_outage(self, whole: Building) -> Building {
-  (line, cars) = @outage else return whole
-  building = outage.take_out(whole, cars) catch list { fail BadOutage { line, list } }
+  (outage_line, cars) = @outage else return whole
+  building = outage.take_out(whole, cars) catch list {
+    fail Mistake { line: outage_line, problem: :bad_outage(list) }
+  }
 
   // Somebody with no car to take them would wait forever.
-  for (number, passenger) in @passengers {
-    if not passenger.trip.can_be_made_in(building) { fail BadLine { number, problem: :stranded } }
+  for (line, passenger) in @passengers {
+    if not passenger.trip.can_be_made_in(building) { fail Mistake { line, problem: :stranded } }
   }
 
   building

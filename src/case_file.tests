@@ -77,38 +77,8 @@ test "an out-of-service line may come anywhere" {
 
 // Refusals
 
-fn outage_refusal(text: Str) -> (Int, BadList)? {
-  _ = parse(text) catch BadOutage(e) { return (e.line, e.list) }
-  none
-}
-
-test outage_refusal {
-  "building flats\nout-of-service B,A"        => none
-  "building flats\nout-of-service"            => (2, :not_letters)
-  "building flats\nout-of-service # B"        => (2, :not_letters)
-  "building flats\nout-of-service A B"        => (2, :not_letters)
-  "building flats\nout-of-service A, B"       => (2, :not_letters)
-  "building flats\n0 0 1\nout-of-service A,A" => (3, :repeated_car)
-  "out-of-service C\nbuilding flats"          => (1, :no_such_car)
-  "{annex_lines}out-of-service C"             => (10, :no_such_car)
-}
-
-test "a built-in building can't be described" {
-  expect parse(annex_lines.replace("annex", "office")) fails BadDescription {
-    line: 1,
-    flaw: :built_in_name(2),
-  }
-}
-
-test "a description ends at the first passenger" {
-  expect parse(annex_lines.replace("rush", "0 0 1\nrush")) fails BadDescription {
-    line: 7,
-    flaw: :missing(_),
-  }
-}
-
 fn refusal(text: Str) -> (Int, Problem)? {
-  _ = parse(text) catch BadLine(e) { return (e.number, e.problem) }
+  _ = parse(text) catch mistake { return (mistake.line, mistake.problem) }
   none
 }
 
@@ -140,6 +110,22 @@ test refusal {
   "building flats\nout-of-service A\nout-of-service B" => (3, :repeated_outage)
   "building flats\nout-of-service A,B\n0 0 1" => (3, :stranded)
   "{annex_lines}9 0 5\n5 0 7\nout-of-service B" => (11, :stranded)
+  "building flats\nout-of-service B,A"       => none
+  "building flats\nout-of-service"           => (2, :bad_outage(:not_letters))
+  "building flats\nout-of-service # B"       => (2, :bad_outage(:not_letters))
+  "building flats\nout-of-service A B"       => (2, :bad_outage(:not_letters))
+  "building flats\nout-of-service A, B"      => (2, :bad_outage(:not_letters))
+  "building flats\n0 0 1\nout-of-service A,A" => (3, :bad_outage(:repeated_car))
+  "out-of-service C\nbuilding flats"         => (1, :bad_outage(:no_such_car))
+  "{annex_lines}out-of-service C"            => (10, :bad_outage(:no_such_car))
+}
+
+test "a built-in building can't be described" {
+  expect refusal(annex_lines.replace("annex", "office")) == (1, :built_in_name(2))
+}
+
+test "a description ends at the first passenger" {
+  expect refusal(annex_lines.replace("rush", "0 0 1\nrush")) == (7, :missing(["rush", "car"]))
 }
 
 // Line endings

@@ -1,5 +1,6 @@
 // The lines of a case file that describe a building of the user's own.
 import ./building { Building, CarPlan, Floor, max_cars }
+import ./mistake { Mistake, Problem }
 import ./wording { floor_ranges }
 
 // A figure is counted in its last decimal place, so a height of 3.5 m is 350. A tick is a tenth of
@@ -14,42 +15,7 @@ pub table Figure | decimals: Size | lowest: Int | highest: Int | unit: Str {
 }
 
 const millimeters_per_centimeter = 10
-const max_seats = 100
-
-pub type Flaw =
-  | bad_name
-  | built_in_name(described_on: Int)
-  | repeated(Figure)
-  | bad_figure(Figure)
-  | bad_car
-  | too_many_cars
-  | bad_seats
-  | bad_floors
-  | too_few_floors
-  | above_top
-  | bad_start
-  | missing(keywords: List<Text>)
-  | no_lobby
-
-pub fn Flaw.message(self) -> Text {
-  match self {
-    :bad_name => "a building's name may only have ASCII letters, digits and hyphens"
-    :built_in_name(line) => "this name is built in, so it can't have the description on line {line}"
-    :repeated(figure) => "`{figure.name}` may only be given once"
-    :bad_figure(figure) => "`{figure.name}` takes {figure.limits()}"
-    :bad_car => "expected seats, a starting floor and the floors served, as in `car 8 0 0,6-9`"
-    :too_many_cars => "a building has at most {max_cars} cars"
-    :bad_seats => "a car has from 1 to {max_seats} seats"
-    :bad_floors => "expected floors and rising ranges within the building, as in `0,6-9`"
-    :too_few_floors => "a car has to serve at least two floors"
-    :above_top => "the car serves a floor above the top one"
-    :bad_start => "a car has to start on a floor that it serves"
-    :missing(keywords) => "the description ends with no line for `{keywords.join("`, `")}`"
-    :no_lobby => "the description ends with no car that serves floor 0"
-  }
-}
-
-pub data BadDescription { line: Int, flaw: Flaw }
+pub const max_seats = 100
 
 // A description as far as it has been read.
 pub type Description {
@@ -58,9 +24,9 @@ pub type Description {
   cars: List<(Int, CarPlan)> = [],  // each with its line, since `top` may come later
 }
 
-pub fn Description.new(line: Int, name: Str) -> Description {
+pub fn Description.new(name: Str) -> Description {
   if not name.bytes.all(byte => byte.is_letter() or byte.is_digit() or byte == '-') {
-    fail BadDescription { line, flaw: :bad_name }
+    fail Problem.bad_name
   }
 
   Description { name }
@@ -72,30 +38,26 @@ pub fn is_keyword(word: Str) -> Bool { word == "car" or Figure.from_name(word) i
 pub fn Description.add(edit self, line: Int, keyword: Str, values: [Str]) {
   require is_keyword(keyword)
 
-  {
-    match Figure.from_name(keyword) {
-      some(figure) => @add_figure(figure, values)
-      none => @add_car(line, values)
-    }
-  } catch flaw {
-    fail BadDescription { line, flaw }
+  match Figure.from_name(keyword) {
+    some(figure) => @add_figure(figure, values)
+    none => @add_car(line, values)
   }
 }
 
 fn Description.add_figure(edit self, figure: Figure, values: [Str]) {
-  if @figures.has(figure) { fail Flaw.repeated(figure) }
-  [word] = values else fail Flaw.bad_figure(figure)
-  @figures[figure] = figure.parse(word) else fail Flaw.bad_figure(figure)
+  if @figures.has(figure) { fail Problem.repeated_figure(figure) }
+  [word] = values else fail Problem.bad_figure(figure)
+  @figures[figure] = figure.parse(word) else fail Problem.bad_figure(figure)
 }
 
 fn Description.add_car(edit self, line: Int, values: [Str]) {
-  if @cars.size == max_cars { fail Flaw.too_many_cars }
-  [seats_word, start_word, floors_word] = values else fail Flaw.bad_car
-  seats = parse_between(seats_word, 1, max_seats) else fail Flaw.bad_seats
-  floors = parse_floors(floors_word) else fail Flaw.bad_floors
-  if floors.size < 2 { fail Flaw.too_few_floors }
-  start = parse_floor(start_word) else fail Flaw.bad_start
-  if not floors.has(start) { fail Flaw.bad_start }
+  if @cars.size == max_cars { fail Problem.too_many_cars }
+  [seats_word, start_word, floors_word] = values else fail Problem.bad_car
+  seats = parse_between(seats_word, 1, max_seats) else fail Problem.bad_seats
+  floors = parse_floors(floors_word) else fail Problem.bad_floor_list
+  if floors.size < 2 { fail Problem.too_few_floors }
+  start = parse_floor(start_word) else fail Problem.bad_start
+  if not floors.has(start) { fail Problem.bad_start }
 
   // allow(slow-guard): a car has at most 64 floors, and they're only checked once.
   @cars.push((line, CarPlan { seats, start, floors }))
@@ -109,15 +71,15 @@ pub fn Description.finish(self, end: Int) -> Building {
   }
 
   if @cars.is_empty() { missing.push("car") }
-  if not missing.is_empty() { fail BadDescription { line: end, flaw: :missing(missing) } }
+  if not missing.is_empty() { fail Mistake { line: end, problem: :missing(missing) } }
 
   top_floor = @figure(:top)
   for (line, car) in @cars {
-    if car.floors.any(floor => floor > top_floor) { fail BadDescription { line, flaw: :above_top } }
+    if car.floors.any(floor => floor > top_floor) { fail Mistake { line, problem: :above_top } }
   }
 
   cars: List<CarPlan> = @cars.map(((_, car)) => car)
-  if not cars.any(car => car.serves(0)) { fail BadDescription { line: end, flaw: :no_lobby } }
+  if not cars.any(car => car.serves(0)) { fail Mistake { line: end, problem: :no_lobby } }
 
   Building {
     name: @name,
@@ -176,7 +138,7 @@ fn Figure.format(self, amount: Int) -> Text {
   }
 }
 
-fn Figure.limits(self) -> Text {
+pub fn Figure.limits(self) -> Text {
   range = "from {@format(@lowest)} to {@format(@highest)}{@unit}"
   if @decimals == 0 { return "one whole number {range}" }
   "one number {range}, with at most {@decimals.with_noun("decimal")}"

@@ -1,3 +1,4 @@
+import ./case_file
 import ./helpers { annex }
 
 fn parsed(figure: Figure, word: Str) -> Int? { figure.parse(word) }
@@ -56,13 +57,7 @@ test parse_floors {
 
 // The name is on line 1, so these lines start at 2.
 fn described(name: Str, lines: [Str]) -> Building {
-  var description = Description.new(1, name)
-  for index, line in lines {
-    words = line.words().list()
-    description.add(index + 2, words[0], words[1..])
-  }
-
-  description.finish(lines.size + 2)
+  case_file.parse("building {name}\n{lines.join("\n")}").building
 }
 
 const figures: [Str] = ["rush 24", "doors 3", "acceleration 1", "speed 2.5", "height 3.5", "top 9"]
@@ -74,33 +69,33 @@ test "the lines may come in any order, and the cars keep theirs" {
 test "a name is ASCII letters, digits and hyphens" {
   lines = figures + ["car 8 0 0-5"]
   expect described("East-2", lines).name == "East-2"
-  expect described(each("east_2", "café"), lines) fails BadDescription { line: 1, flaw: :bad_name }
+  expect described(each("east_2", "café"), lines) fails Mistake { line: 1, problem: :bad_name }
 }
 
 // Puts this on line 2, before the figures.
 fn refusal(line: Str) -> Text? {
-  _ = described("annex", [line] + figures) catch e { return "{e.line}: {e.flaw.message()}" }
+  _ = described("annex", [line] + figures) catch mistake { return "{mistake}" }
   none
 }
 
 test refusal {
   "car 100 9 9,0"  => none
-  "car 101 0 0-5"  => "2: a car has from 1 to 100 seats"
-  "car 0 0 0-5"    => "2: a car has from 1 to 100 seats"
-  "car 8 0 0,0"    => "2: a car has to serve at least two floors"
-  "car 8 0 0,10"   => "2: the car serves a floor above the top one"
-  "car 8 1 0,2"    => "2: a car has to start on a floor that it serves"
-  "car 8 0 5-0"    => "2: expected floors and rising ranges within the building, as in `0,6-9`"
-  "car 8 0 0, 6-9" => "2: expected seats, a starting floor and the floors served, as in `car 8 0 0,6-9`"
-  "car 8 1 1-9"    => "9: the description ends with no car that serves floor 0"
-  "doors 3"        => "4: `doors` may only be given once"
-  "doors"          => "2: `doors` takes one number from 0.1 to 60.0 s, with at most 1 decimal"
-  "top 9 9"        => "2: `top` takes one whole number from 1 to 63"
+  "car 101 0 0-5"  => "line 2: a car has from 1 to 100 seats"
+  "car 0 0 0-5"    => "line 2: a car has from 1 to 100 seats"
+  "car 8 0 0,0"    => "line 2: a car has to serve at least two floors"
+  "car 8 0 0,10"   => "line 2: the car serves a floor above the top one"
+  "car 8 1 0,2"    => "line 2: a car has to start on a floor that it serves"
+  "car 8 0 5-0"    => "line 2: expected floors and rising ranges within the building, as in `0,6-9`"
+  "car 8 0 0, 6-9" => "line 2: expected seats, a starting floor and the floors served, as in `car 8 0 0,6-9`"
+  "car 8 1 1-9"    => "line 9: the description ends with no car that serves floor 0"
+  "doors 3"        => "line 4: `doors` may only be given once"
+  "doors"          => "line 2: `doors` takes one number from 0.1 to 60.0 s, with at most 1 decimal"
+  "top 9 9"        => "line 2: `top` takes one whole number from 1 to 63"
 }
 
 test "every line that's missing is named" {
-  _ = described("annex", figures[1..]) catch e {
-    expect e.flaw.message() == "the description ends with no line for `rush`, `car`"
+  _ = described("annex", figures[1..]) catch mistake {
+    expect "{mistake}" == "line 7: the description ends with no line for `rush`, `car`"
     return
   }
 
@@ -110,8 +105,8 @@ test "every line that's missing is named" {
 test "there's a car for each letter, and no more" {
   lines = figures + List<Str>.filled(26, "car 8 0 0-5")
   expect described("annex", lines).cars.size == 26
-  expect described("annex", lines + ["car 8 0 0-5"]) fails BadDescription {
+  expect described("annex", lines + ["car 8 0 0-5"]) fails Mistake {
     line: 34,
-    flaw: :too_many_cars,
+    problem: :too_many_cars,
   }
 }

@@ -3,8 +3,7 @@ import io
 import system
 import ./building { Building, Site }
 import ./comparison { Comparison, Disagreement, OutOfStep, Unrepeatable }
-import ./case_file { BadLine, BadOutage }
-import ./description { BadDescription }
+import ./case_file
 import ./old_simulator { Fault, Stalled, UnsafeStep }
 import ./outage
 import ./output { Output }
@@ -234,13 +233,7 @@ fn would_overwrite(save: Path?, input: Path) -> Bool {
 
 fn read_case(path: Path) -> Scenario {
   text = io.read_text(path) catch e { fail bad_input("can't read {e.unquoted()}") }
-  case_file.parse(text) catch e {
-    fail bad_input(match e {
-      BadLine(bad) => "{path}, line {bad.number}: {bad.problem.message}"
-      BadDescription(bad) => "{path}, line {bad.line}: {bad.flaw.message()}"
-      BadOutage(bad) => "{path}, line {bad.line}: {bad.list.message}"
-    })
-  }
+  case_file.parse(text) catch mistake { fail bad_input("{path}, {mistake}") }
 }
 
 // Compares the dispatchers, and prints a line that says whether they agree.
