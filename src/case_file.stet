@@ -30,23 +30,13 @@ pub fn format(scenario: Scenario) -> Text {
 pub fn parse(text: Str) -> Scenario {
   with_line_feeds = text.replace("\r\n", "\n").replace("\r", "\n")
   lines = with_line_feeds.trim_prefix("\u{feff}").lines()
-  described_at =
-    lines.find_where(line => words_of(line) is [word, ..] and description.is_keyword(word))
-  var draft = Draft { described_on: described_at.map(index => index + 1) }
+  var draft = Draft { stage: :unnamed(first_description_line(lines)) }
   for index, content in lines {
     line = index + 1
     draft.add(line, words_of(content)) catch Problem(problem) { fail Mistake { line, problem } }
   }
 
-  end = lines.size + 1
-  draft.end_description(end)
-  whole = draft.building else fail Mistake { line: end, problem: :no_building }
-  building = draft.apply_outage(whole)
-  Scenario {
-    building,
-    fault: draft.fault,
-    passengers: draft.passengers.map(((_, passenger)) => passenger).sorted_by(one => one.second),
-  }
+  draft.finish(lines.size + 1)
 }
 
 fn words_of(line: Str) -> List<Str> {
@@ -54,10 +44,21 @@ fn words_of(line: Str) -> List<Str> {
   content.words().list()
 }
 
+fn first_description_line(lines: [Str]) -> Int? {
+  index =
+    try lines.find_where(line => words_of(line) is [word, ..] and description.is_keyword(word))
+  index + 1
+}
+
+// How far the building has been read. A built-in one is complete as soon as it's named.
+type Stage =
+  | unnamed(described_on: Int?)  // A description further on decides which names are allowed.
+  | describing(Description)      // This lasts until the first passenger, or the end of the file.
+  | complete(Building)           // Its cars are all in service, since the outage is applied last.
+
+// A case file as far as it has been read.
 type Draft {
-  described_on: Int?,  // The first line of any description. It decides which names are allowed.
-  description: Description? = none,  // until it ends, and becomes the building
-  building: Building? = none,
+  stage: Stage,
   fault: Fault? = none,
   outage: (Int, Text)? = none,              // its line, and its list of cars
   passengers: List<(Int, Passenger)> = [],  // each with its line, since the outage may come later
@@ -75,30 +76,40 @@ fn Draft.add(edit self, line: Int, words: [Str]) {
       if @outage is not none { fail Problem.repeated_outage }
       @outage = (line, words[1..].join(" "))
     }
-    [keyword, ..] if description.is_keyword(keyword) => {
-      if @building is not none { fail Problem.described_late }
-      edit so_far = @description else fail Problem.no_building
-      so_far.add(line, keyword, words[1..])
+    [keyword, ..] if description.is_keyword(keyword) => match edit @stage {
+      :unnamed(_) => fail Problem.no_building
+      :describing(so_far) => so_far.add(line, keyword, words[1..])
+      :complete(_) => fail Problem.described_late
     }
     else => {
       @end_description(line)
-      @passengers.push((line, parse_passenger(@building else fail Problem.no_building, words)))
+      :complete(building) = @stage else fail Problem.no_building
+      @passengers.push((line, parse_passenger(building, words)))
     }
   }
 }
 
 fn Draft.name_building(edit self, name: Str) {
-  if @building is not none or @description is not none { fail Problem.repeated }
-  match (Site.from_name(name), @described_on) {
-    (some(site), none) => @building = site.building()
-    (none, some(_)) => @description = Description.new(name)
+  :unnamed(described_on) = @stage else fail Problem.repeated
+  @stage = match (Site.from_name(name), described_on) {
+    (some(site), none) => :complete(site.building())
+    (none, some(_)) => :describing(Description.new(name))
     (none, none) => fail Problem.bad_building
     (some(_), some(first)) => fail Problem.built_in_name(first)
   }
 }
 
 fn Draft.end_description(edit self, line: Int) {
-  if @description.take() is some(whole) { @building = whole.finish(line) }
+  if @stage is :describing(so_far) { @stage = :complete(so_far.finish(line)) }
+}
+
+// `end` is the line after the file's last one.
+fn Draft.finish(edit self, end: Int) -> Scenario {
+  @end_description(end)
+  :complete(whole) = @stage else fail Mistake { line: end, problem: :no_building }
+  building = @apply_outage(whole)
+  passengers = @passengers.map(((_, passenger)) => passenger).sorted_by(one => one.second)
+  Scenario { building, fault: @fault, passengers }
 }
 
 // This waits for the end of the file, since the line may come before the building or after the
@@ -126,6 +137,8 @@ fn parse_passenger(building: Building, words: [Str]) -> Passenger {
   to = to_word.parse_digits_max(10, building.top_floor) else fail Problem.bad_floor
   if from == to { fail Problem.going_nowhere }
   trip = Trip { from, to }
+
+  // Whether any such car is in service isn't known yet, so `apply_outage` checks that.
   if not trip.is_served_in(building) { fail Problem.unserved }
   Passenger { second, trip }
 }
