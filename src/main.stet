@@ -211,7 +211,7 @@ fn replay(edit out: Output, path: Path) -> Outcome {
   scenario = read_case(path)
   runs = compare_and_say(edit out, "{path}", scenario)
   found = runs.disagreement else return :agreed
-  out.print("\n{story.tell(scenario, runs, found).trim_end()}")
+  out.print("\n{story.tell(scenario, runs, found)}")
   :disagreed
 }
 
@@ -274,7 +274,7 @@ fn shrink_and_tell(
   }
 
   out.print("Shrunk to {small.scenario.passengers.size.with_noun("passenger")}.\n")
-  out.print(story.tell(small.scenario, small.runs, small.found).trim_end())
+  out.print(story.tell(small.scenario, small.runs, small.found))
 }
 
 // Runs some simulations, and words whatever stops one.

@@ -9,6 +9,7 @@ import ./passenger { Passenger }
 import ./scenario { Scenario }
 import ./wording { car_letter, clock, floor_ranges, person, seconds }
 
+// Like any other text for `Output.print`, it has no newline at its end.
 pub fn tell(scenario: Scenario, runs: Comparison, found: Disagreement) -> Text {
   passengers = scenario.passengers
   sections = [
@@ -19,15 +20,15 @@ pub fn tell(scenario: Scenario, runs: Comparison, found: Disagreement) -> Text {
     forked_timeline(passengers, runs.old_log[found.at..], runs.new_log[found.at..]),
   ]
 
-  sections.filter(section => not section.is_empty()).join("\n")
+  sections.filter(section => not section.is_empty()).join("\n\n")
 }
 
 fn setting(scenario: Scenario) -> Text {
   var text = introduce(scenario.building)
   out = outage.letters(scenario.building)
-  if not out.is_empty() { text.add("Out of service: {out.join(", ")}\n") }
+  if not out.is_empty() { text.add("\nOut of service: {out.join(", ")}") }
   if scenario.fault is some(fault) {
-    text.add("Fault in the old dispatcher: {fault.spelling()} ({fault.summary})\n")
+    text.add("\nFault in the old dispatcher: {fault.spelling()} ({fault.summary})")
   }
 
   text
@@ -37,13 +38,13 @@ fn introduce(building: Building) -> Text {
   heading = "Building: {building.name}, floors 0 to {building.top_floor}"
   if building.is_built_in() {
     return "{heading}, {building.cars.size} cars for {building.cars[0].seats} people each, "
-      + "all starting at floor 0\n"
+      + "all starting at floor 0"
   }
 
-  var text = "{heading}\n"
+  var text = heading
   for index, car in building.cars {
-    text.add("  car {car_letter(index)} holds {car.seats}, starts at floor {car.start} ")
-    text.add("and serves {floor_ranges(car.floors)}\n")
+    text.add("\n  car {car_letter(index)} holds {car.seats}, starts at floor {car.start} ")
+    text.add("and serves {floor_ranges(car.floors)}")
   }
 
   text
@@ -91,8 +92,8 @@ fn choice(scenario: Scenario, found: Disagreement) -> Text {
   title = "At {clock(found.tick)} they disagree about {person(found.passenger)}, "
     + "who is going from floor {trip.from} to floor {trip.to}:"
   section(title, rows, [:left, :left, :left, :left, :right, :right])
-    + "  The old one {action(found.old_answer)}, and the new one {action(found.new_answer)}.\n"
-    + reasons(found).map(reason => "  {reason}\n").join("")
+    + "\n  The old one {action(found.old_answer)}, and the new one {action(found.new_answer)}."
+    + reasons(found).map(reason => "\n  {reason}").join("")
 }
 
 fn whereabouts(car: Status, plan: CarPlan) -> Text {
@@ -181,6 +182,6 @@ fn describe(passengers: [Passenger], event: Event) -> Text {
 }
 
 fn section(title: Str, rows: [List<Text>], alignments: [unicode.Align]) -> Text {
-  lines = unicode.format_table(rows, alignments).lines().map(line => "  {line.trim_end()}\n")
-  "{title}\n{lines.join("")}"
+  lines = unicode.format_table(rows, alignments).lines().map(line => "  {line.trim_end()}")
+  "{title}\n{lines.join("\n")}"
 }

@@ -41,7 +41,6 @@ test "a story shows the shared past, both choices and both futures" {
       0:16.3                                 Bo gets off car B at floor 2
       0:22.7  Bo gets on car A at floor 0
       0:34.0  Bo gets off car A at floor 2
-
     """
 }
 
