@@ -239,13 +239,7 @@ fn read_case(path: Path) -> Scenario {
 // Compares the dispatchers, and prints a line that says whether they agree.
 fn compare_and_say(edit out: Output, label: Str, scenario: Scenario) -> Comparison {
   runs = simulating(label, () => comparison.compare(scenario))
-  verdict = match runs.disagreement {
-    none => summary.agreement(scenario.building, scenario.passengers, runs.new_log)
-    some(found) => "they disagree at {clock(found.tick)}, on call "
-      + "{(found.passenger + 1).with_commas()} of {scenario.passengers.size.with_commas()}"
-  }
-
-  out.print("{label}: {verdict}")
+  out.print(summary.line(label, scenario, runs))
   runs
 }
 

@@ -1,13 +1,29 @@
-// One line for a comparison that has no story to tell.
+// The line that's printed for each run, which says whether the dispatchers agree.
 import ./building { Building }
+import ./comparison { Comparison, Disagreement }
 import ./dispatch { Answer }
 import ./event { Event }
 import ./passenger { Passenger, Trip }
+import ./scenario { Scenario }
 import ./simulator { Incident }
 import ./wording { car_letter, clock, person, seconds }
 
+pub fn line(label: Str, scenario: Scenario, runs: Comparison) -> Text {
+  verdict = match runs.disagreement {
+    none => agreement(scenario.building, scenario.passengers, runs.new_log)
+    some(found) => disagreement(scenario.passengers, found)
+  }
+
+  "{label}: {verdict}"
+}
+
+fn disagreement(passengers: [Passenger], found: Disagreement) -> Text {
+  "they disagree at {clock(found.tick)}, on call "
+    + "{(found.passenger + 1).with_commas()} of {passengers.size.with_commas()}"
+}
+
 // Counts the hard cases too, so that a reader can see whether the traffic had any.
-pub fn agreement(building: Building, passengers: [Passenger], log: [Event]) -> Text {
+fn agreement(building: Building, passengers: [Passenger], log: [Event]) -> Text {
   var ties = 0, with_full_car = Set<Size>(), held = 0
   for event in log {
     :decided(_, answer) = event.what else continue
