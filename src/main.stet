@@ -1,19 +1,19 @@
 import cli
 import io
 import system
+import ./breakdown { simulating }
 import ./building { Building, Site }
-import ./comparison { Comparison, Disagreement, OutOfStep, Unrepeatable }
 import ./case_file
-import ./old_simulator { Fault, Stalled, UnsafeStep }
+import ./comparison { Comparison, Disagreement }
+import ./old_simulator { Fault }
 import ./outage
+import ./outcome { Outcome, bad_input }
 import ./output { Output }
 import ./passenger { Trip }
 import ./scenario { Scenario }
-import ./simulator { Incident }
 import ./story
 import ./summary
 import ./traffic { Pattern }
-import ./wording { clock }
 
 // Runs the old and the new elevator dispatcher on the same passengers, and explains any
 // disagreement. Exits with 0 if they agree, 1 if they don't, 2 for a bad option or file, and 3 if a
@@ -49,16 +49,6 @@ Compare is cli.Cli {
   traffic as "--traffic",
   fault as "--fault"
 }
-
-table Outcome | exit_code: u8 {
-  agreed      | 0
-  disagreed   | 1
-  bad_input   | 2
-  broke_down  | 3
-  reader_left | 141  // A closed pipe, as with `| head`, gets SIGPIPE's code and no message.
-}
-
-type Failure { outcome: Outcome, message: Text } where outcome is :bad_input | :broke_down
 
 // Every story is of a real comparison, and of the scenario that it was made on.
 claim before story.tell(scenario, runs, found) { comparison.was_compared(scenario, runs, found) }
@@ -96,11 +86,11 @@ fn main() -> u8 {
   claim if result <= 1 { comparison.compare never failed }
 
   command = cli.read<Command>("liftdiff") catch e { return cli.report(e) }
-  outcome = run(command) catch e {
+  ending = run(command) catch e {
     return io.report(e.outcome.exit_code, "liftdiff: {system.unquoted_line(e.message)}")
   }
 
-  outcome.exit_code
+  ending.exit_code
 }
 
 fn run(command: Command) -> Outcome {
@@ -116,14 +106,14 @@ fn run(command: Command) -> Outcome {
   claim if succeeds and result is not :reader_left { io.write_stdout never failed }
 
   var out = Output()
-  outcome = match command {
+  verdict = match command {
     :compare(options) => compare_traffic(edit out, options)
     :replay(file) => replay(edit out, file.path())
     :shrink(file, options) => shrink_file(edit out, file.path(), options.save?.path())
   }
 
   match out.failure {
-    none => outcome
+    none => verdict
     some(:closed) => :reader_left
     some(reason) => fail bad_input("can't write the output: {reason}")
   }
@@ -270,24 +260,3 @@ fn shrink_and_tell(
   out.print("Shrunk to {small.scenario.passengers.size.with_noun("passenger")}.\n")
   out.print(story.tell(small.scenario, small.runs, small.found))
 }
-
-// Runs some simulations, and words whatever stops one.
-fn simulating<T>(
-  label: Str,
-  work: fn() -> T fails Incident | UnsafeStep | Stalled | OutOfStep | Unrepeatable,
-) -> T {
-  work() catch cause {
-    message = match cause {
-      Incident(incident) => summary.incident(incident)
-      UnsafeStep(step) =>
-        "in the old simulator, " + summary.incident(:unsafe_step(step.tick, step.car, step.hazard))
-      Stalled(stall) => "in the old simulator, at {clock(stall.tick)}, the cars have stalled"
-      OutOfStep(step) => "the simulators differ at event {step.at + 1}, but not over an assignment"
-      Unrepeatable(_) => "the disagreement didn't come back when the same passengers were run again"
-    }
-
-    fail Failure { outcome: :broke_down, message: "{label}: {message}" }
-  }
-}
-
-fn bad_input(message: Str) -> Failure { Failure { outcome: :bad_input, message } }

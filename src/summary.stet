@@ -5,8 +5,7 @@ import ./dispatch { Answer }
 import ./event { Event }
 import ./passenger { Passenger, Trip }
 import ./scenario { Scenario }
-import ./simulator { Incident }
-import ./wording { car_letter, clock, person, seconds }
+import ./wording { clock, seconds }
 
 pub fn line(label: Str, scenario: Scenario, runs: Comparison) -> Text {
   verdict = match runs.disagreement {
@@ -47,12 +46,4 @@ fn has_full_car(building: Building, trip: Trip, answer: Answer) -> Bool {
 
 fn is_tie(answer: Answer) -> Bool {
   answer.car is some(sent) and answer.costs.count(cost => cost == answer.costs[sent]) > 1
-}
-
-pub fn incident(what: Incident) -> Text {
-  match what {
-    :unsafe_step(tick, car, hazard) => "at {clock(tick)}, car {car_letter(car)} {hazard.message}"
-    :overdue(tick, car, passenger) =>
-      "at {clock(tick)}, car {car_letter(car)} is overdue to deliver {person(passenger)}"
-  }
 }

@@ -115,5 +115,3 @@ test "the counts say what happened to each call, in any small building" (world: 
   counts = " tied, {with_full_car} with a car full, {held} held)"
   expect passengers.is_empty() or agreement(building, passengers, log).contains(counts)
 }
-
-expect incident(:overdue(2017, 1, 2)) == "at 3:21.7, car B is overdue to deliver Cy"
