@@ -4,51 +4,16 @@ import system
 import ./breakdown { simulating }
 import ./building { Building, Site }
 import ./case_file
+import ./command_line { Command, Compare }
 import ./comparison { Comparison, Disagreement }
-import ./old_simulator { Fault }
 import ./outage
-import ./outcome { Outcome, bad_input }
+import ./outcome { Failure, Outcome, bad_input }
 import ./output { Output }
 import ./passenger { Trip }
 import ./scenario { Scenario }
 import ./story
 import ./summary
-import ./traffic { Pattern }
-
-// Runs the old and the new elevator dispatcher on the same passengers, and explains any
-// disagreement. Exits with 0 if they agree, 1 if they don't, 2 for a bad option or file, and 3 if a
-// simulation went wrong.
-type Command =
-  | compare(Compare)                // generate traffic, and shrink the first disagreement
-  | replay(file: cli.File)          // run a case file exactly as it is
-  | shrink(file: cli.File, Shrink)  // run a case file, and shrink its disagreement
-
-data Compare {
-  building: Site?,             // a built-in building, which is the office if none is given
-  building_file: cli.File?,    // a file that describes your own building
-  out_of_service: List<Text>,  // cars to take out for the whole run, as in B,D
-  traffic: Pattern = :morning,
-  passengers: u32 = 200,  // how many in each run
-  seed: u32 = 1,          // the first run's seed
-  runs: Runs = 1,         // how many seeds to try
-  fault: Fault?,          // a bug to switch on in the old dispatcher
-  save: cli.File?,        // where to write the shrunken case
-}
-
-data Shrink {
-  save: cli.File?,  // where to write the shrunken case
-}
-
-type Runs = u32 where it >= 1, "must be at least 1"
-
-Command is cli.Cli
-
-Compare is cli.Cli {
-  building as "--building",
-  out_of_service as "--out-of-service CARS",
-  traffic as "--traffic",
-  fault as "--fault"
-}
+import ./traffic
 
 // Every story is of a real comparison, and of the scenario that it was made on.
 claim before story.tell(scenario, runs, found) { comparison.was_compared(scenario, runs, found) }
@@ -85,9 +50,12 @@ fn main() -> u8 {
   // A comparison that's stopped, as by an unsafe step, is never hushed up.
   claim if result <= 1 { comparison.compare never failed }
 
-  command = cli.read<Command>("liftdiff") catch e { return cli.report(e) }
-  ending = run(command) catch e {
-    return io.report(e.outcome.exit_code, "liftdiff: {system.unquoted_line(e.message)}")
+  ending = run(command_line.read_command()) catch e {
+    return match e {
+      cli.Error(error) => cli.report(error)
+      Failure(failure) =>
+        io.report(failure.outcome.exit_code, "liftdiff: {system.unquoted_line(failure.message)}")
+    }
   }
 
   ending.exit_code
@@ -127,8 +95,6 @@ fn compare_traffic(edit out: Output, options: Compare) -> Outcome {
     was_warned() or every trip: Trip { not outage.is_lost_trip(tried.building, trip) }
   }
 
-  if is_fault_repeated() { fail bad_input("--fault may only be given once") }
-
   Compare { traffic: pattern, fault, .. } = options
   building = with_outage(chosen_building(options), options.out_of_service)
   if options.passengers > 0 and not building.has_car_in_service() {
@@ -159,12 +125,6 @@ fn compare_traffic(edit out: Output, options: Compare) -> Outcome {
 
 spec fn was_warned() -> Bool {
   any Output.print(_, text) returned _ { text.starts_with("Warning: ") }
-}
-
-// `cli` can only refuse repeats of every option, and a List's help would say "can be repeated". It
-// takes no separate value that starts with `--`, so each of these arguments is the option itself.
-fn is_fault_repeated() -> Bool {
-  Env.args().count(argument => argument == "--fault" or argument.starts_with("--fault=")) > 1
 }
 
 fn chosen_building(options: Compare) -> Building {
