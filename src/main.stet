@@ -2,10 +2,10 @@ import cli
 import io
 import system
 import ./breakdown { simulating }
-import ./building { Building, Site }
 import ./case_file
 import ./command_line { Command, Compare }
 import ./comparison { Comparison, Disagreement }
+import ./input
 import ./outage
 import ./outcome { Failure, Outcome, bad_input }
 import ./output { Output }
@@ -96,11 +96,7 @@ fn compare_traffic(edit out: Output, options: Compare) -> Outcome {
   }
 
   Compare { traffic: pattern, fault, .. } = options
-  building = with_outage(chosen_building(options), options.out_of_service)
-  if options.passengers > 0 and not building.has_car_in_service() {
-    fail bad_input("--out-of-service leaves no car to take the passengers")
-  }
-
+  building = input.building_to_compare(options)
   if outage.warning(building) is some(warning) { out.print(warning) }
 
   for offset in 0..options.runs {
@@ -127,38 +123,8 @@ spec fn was_warned() -> Bool {
   any Output.print(_, text) returned _ { text.starts_with("Warning: ") }
 }
 
-fn chosen_building(options: Compare) -> Building {
-  path = options.building_file?.path() else return (options.building else Site.office).building()
-  if options.building is not none {
-    fail bad_input("give --building or --building-file, but not both")
-  }
-
-  scenario = read_case(path)
-  if scenario.fault is not none or not scenario.passengers.is_empty() {
-    fail bad_input("{path}: a building file can't have a fault or passengers")
-  }
-
-  if scenario.building.cars.any(car => not car.is_in_service) {
-    fail bad_input("{path}: a building file can't have an `out-of-service` line")
-  }
-
-  if would_overwrite(options.save?.path(), path) {
-    fail bad_input("--save would overwrite the building file")
-  }
-
-  scenario.building
-}
-
-// The option's uses add up. If the last one won, a car would be back in service unnoticed.
-fn with_outage(building: Building, lists: [Text]) -> Building {
-  if lists.is_empty() { return building }
-  outage.take_out(building, lists.join(",")) catch bad {
-    fail bad_input("--out-of-service: {bad.message}")
-  }
-}
-
 fn replay(edit out: Output, path: Path) -> Outcome {
-  scenario = read_case(path)
+  scenario = input.read_case(path)
   runs = compare_and_say(edit out, "{path}", scenario)
   found = runs.disagreement else return :agreed
   out.print("\n{story.tell(scenario, runs, found)}")
@@ -166,24 +132,10 @@ fn replay(edit out: Output, path: Path) -> Outcome {
 }
 
 fn shrink_file(edit out: Output, path: Path, save: Path?) -> Outcome {
-  scenario = read_case(path)
-  if would_overwrite(save, path) {
-    fail bad_input("--save would overwrite the file that's being shrunk")
-  }
-
+  scenario = input.case_to_shrink(path, save)
   found = compare_and_say(edit out, "{path}", scenario).disagreement else return :agreed
   shrink_and_tell(edit out, "{path}", scenario, found, save)
   :disagreed
-}
-
-fn would_overwrite(save: Path?, input: Path) -> Bool {
-  output = save else return false
-  io.is_same_file(input, output) catch e { fail bad_input("can't save {e.unquoted()}") }
-}
-
-fn read_case(path: Path) -> Scenario {
-  text = io.read_text(path) catch e { fail bad_input("can't read {e.unquoted()}") }
-  case_file.parse(text) catch mistake { fail bad_input("{path}, {mistake}") }
 }
 
 // Compares the dispatchers, and prints a line that says whether they agree.
