@@ -109,6 +109,8 @@ fn Draft.finish(edit self, end: Int) -> Scenario {
   :complete(whole) = @stage else fail Mistake { line: end, problem: :no_building }
   building = @apply_outage(whole)
   passengers = @passengers.map(((_, passenger)) => passenger).sorted_by(one => one.second)
+
+  // allow(slow-guard): the passengers are only checked once for each file.
   Scenario { building, fault: @fault, passengers }
 }
 

@@ -2,6 +2,7 @@ import cli
 import io
 import system
 import ./breakdown { simulating }
+import ./building { Building }
 import ./case_file
 import ./command_line { Command, Compare }
 import ./comparison { Comparison, Disagreement }
@@ -80,11 +81,7 @@ fn run(command: Command) -> Outcome {
     :shrink(file, options) => shrink_file(edit out, file.path(), options.save?.path())
   }
 
-  match out.failure {
-    none => verdict
-    some(:closed) => :reader_left
-    some(reason) => fail bad_input("can't write the output: {reason}")
-  }
+  out.settle(verdict)
 }
 
 fn compare_traffic(edit out: Output, options: Compare) -> Outcome {
@@ -95,13 +92,20 @@ fn compare_traffic(edit out: Output, options: Compare) -> Outcome {
     was_warned() or every trip: Trip { not outage.is_lost_trip(tried.building, trip) }
   }
 
-  Compare { traffic: pattern, fault, .. } = options
   building = input.building_to_compare(options)
   if outage.warning(building) is some(warning) { out.print(warning) }
+  try_seeds(edit out, building, options)
+}
 
+spec fn was_warned() -> Bool {
+  any Output.print(_, text) returned _ { text.starts_with("Warning: ") }
+}
+
+// Stops at the first seed whose traffic the dispatchers disagree on.
+fn try_seeds(edit out: Output, building: Building, options: Compare) -> Outcome {
+  Compare { traffic: pattern, fault, .. } = options
   for offset in 0..options.runs {
-    invariant is_every_run_reported()
-    invariant (out.failure is none) == (io.write_stdout never failed)
+    invariant (out.failure is none) == (old out.failure is none and io.write_stdout never failed)
 
     seed = Int(options.seed) + offset
     passengers = traffic.generate(building, pattern, options.passengers, seed)
@@ -112,15 +116,10 @@ fn compare_traffic(edit out: Output, options: Compare) -> Outcome {
       return :disagreed
     }
 
-    // Once the output is lost, only a case to save is worth going on for.
-    if out.failure is not none and options.save is none { break }
+    if not out.is_worth_going_on(will_save: options.save is not none) { break }
   }
 
   :agreed
-}
-
-spec fn was_warned() -> Bool {
-  any Output.print(_, text) returned _ { text.starts_with("Warning: ") }
 }
 
 fn replay(edit out: Output, path: Path) -> Outcome {
