@@ -118,6 +118,7 @@ proof fn all_are_delivered(simulation: Simulation, passengers: [Passenger]) {
   claim every passenger in 0..simulation.next_caller {
     journey(simulation.log, passenger).stage is :delivered
   } by {
+    // Anybody who was still on their way would have a booking in their car.
     prove simulation.elevators[journey(simulation.log, passenger).car].car.bookings.is_empty()
   }
 }
