@@ -88,9 +88,9 @@ fn follow_call(building: Building, caller: Size, call: Passenger, log: [Event]) 
     :decided(_, answer) = event.what else continue
     if event.passenger == caller {
       for index, car in building.cars {
-        serves =
+        can_make_trip =
           car.is_in_service and car.floors.has(call.trip.from) and car.floors.has(call.trip.to)
-        if serves and taken[index] == car.seats { found_car_full = true }
+        if can_make_trip and taken[index] == car.seats { found_car_full = true }
       }
 
       if answer.car is not none { return (found_car_full, event.tick > 10 * call.second) }
