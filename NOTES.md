@@ -11,15 +11,15 @@ They hold in every building, built in or described.
 2. Nobody is left waiting forever, so no generated or shrunken case has a passenger whom no car in
    service serves.
 3. No car is given more people than it holds.
-4. The new dispatcher only sends a car that's in service and serves the trip. Whatever the fault, the
-   old one never sends a car that's out of service either, and such a car never moves.
+4. The new dispatcher only sends a car that's in service and serves the trip. Whatever the fault,
+   the old one never sends a car that's out of service either, and such a car never moves.
 5. No car leaves its shaft or breaks its speed limit without the run stopping to say so.
 6. When the dispatchers differ, I'm told, and I'm shown the first call that they differ on.
 7. A shrunken case still shows the disagreement when I replay it.
 8. If I remove any one passenger from a shrunken case, the disagreement disappears.
 9. A finished run's line is never lost because I interrupt what follows it.
-10. If cars that are out leave a trip with no car, `compare` never gives a verdict without telling me
-    so.
+10. If cars that are out leave a trip with no car, `compare` never gives a verdict without telling
+    me so.
 
 ## Other rules
 ### Cars and calls
@@ -28,15 +28,15 @@ They hold in every building, built in or described.
 - A car with nothing to do stays where it is.
 - Every shaft runs the building's whole height.
 - Doors stay open for the building's door time after the last person steps through them.
-- Calls come on whole seconds, and those in the same second are answered in the order listed.
 
 ### Generated traffic
-- Traffic keeps each pattern's shares from and to the lobby, if a car in service serves it. Any other
-  group starts, with equal odds, at any floor that a car in service serves, and each person goes to
-  any floor that a car can take them to from there.
+- Traffic keeps each pattern's shares from and to the lobby, if a car in service serves it. Any
+  other group starts, with equal odds, at any floor that a car in service serves, and each person
+  goes to any floor that a car can take them to from there.
 - `--runs` tries seeds upward from `--seed`, and stops at the first disagreement.
 - The warning of lost trips is printed even with `--passengers 0`, but not by a command that's
-  refused before any run. `replay` and `shrink` print none, since they refuse anybody on such a trip.
+  refused before any run. `replay` and `shrink` print none, since they refuse anybody on such a
+  trip.
 
 ### Disagreements and stories
 - Only the assignment is compared: which car, or that the call is held. A different cost isn't a
@@ -54,17 +54,7 @@ They hold in every building, built in or described.
 - The lists of a repeated `--out-of-service` add up. Any other option but `--fault` takes its last
   value.
 - `--save` writes only when there's a disagreement, and replaces any file of that name. Saving
-  over `shrink`'s input or the `--building-file` is refused before anything is run.
-- If the case can't be saved, its story isn't told, and the exit code is 2.
+  over a file that the command reads is refused before anything is run.
+- Whatever stops a case from being saved also stops its story from being told.
 - Once output can't be written, nothing more is printed, but a case is still found and saved if
   `--save` asks for one. Without `--save`, no further run begins.
-
-### Case files
-- A case file names its building before its passengers. They may be in any order of time, up to
-  second 10^15, and `#` starts a comment. A saved case doesn't keep the comments.
-- A description ends at the first passenger, and what it lacks is reported there, or at the end of
-  the file. A `fault` line may come anywhere.
-- A `--building-file` may just name a built-in building.
-- A figure has no sign, and a point in it needs a digit on each side. Trailing zeros count as
-  decimals. A list of floors or of cars has no spaces in it, and `3-3` isn't a rising range.
-- Capitals matter in a building's name, so `Office` isn't built in.
